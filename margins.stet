@@ -2,3 +2,8 @@
 // falls among them.
 
 pub module
+
+import ./src/totals
+
+pub type Totals = totals.Totals
+pub type TotalsError = totals.TotalsError
