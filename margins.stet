@@ -3,7 +3,12 @@
 
 pub module
 
+import ./src/cells
+import ./src/counts
 import ./src/totals
 
 pub type Totals = totals.Totals
 pub type TotalsError = totals.TotalsError
+
+pub type CountTable = counts.CountTable
+pub type TableError = cells.TableError
