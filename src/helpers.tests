@@ -1,0 +1,29 @@
+// Says whether outcomes were seen about as often as their chances predict, by a chi-square test
+// that a fair sampler fails about once in a million seeds. The rare outcomes are judged as one.
+pub fn fits(seen: [Int], chances: [F64]) -> Bool {
+  require seen.size == chances.size
+
+  draws = F64(seen.sum())
+  var distance = 0.0, groups = 0.0, rare_excess = 0.0, rare_expected = 0.0
+  for at, chance in chances {
+    expected = draws * chance
+    excess = F64(seen[at]) - expected
+    if expected >= 10.0 {
+      distance += excess * excess / expected
+      groups += 1.0
+    } else {
+      rare_excess += excess
+      rare_expected += expected
+    }
+  }
+
+  distance += rare_excess * rare_excess / max(rare_expected, 10.0)
+
+  // This is Wilson and Hilferty's approximation, at 4.75 standard deviations.
+  spread = 2.0 / (9.0 * groups)
+  distance <= groups * (1.0 - spread + 4.75 * spread.sqrt()).powi(3)
+}
+
+expect fits([5040, 4960], [0.5, 0.5])
+expect not fits([5300, 4700], [0.5, 0.5])
+expect not fits([4980, 4980, 40], [0.5, 0.5, 0.0])
