@@ -5,6 +5,7 @@ pub module
 
 import ./src/cells
 import ./src/counts
+import ./src/sample
 import ./src/totals
 
 pub type Totals = totals.Totals
@@ -12,3 +13,6 @@ pub type TotalsError = totals.TotalsError
 
 pub type CountTable = counts.CountTable
 pub type TableError = cells.TableError
+
+pub type Sample<Table: Owned> = sample.Sample<Table>
+pub type Origin = sample.Origin

@@ -1,3 +1,6 @@
+import random
+import ./helpers { fits, tables_with }
+
 test "a table knows its totals" {
   counts = CountTable.new([[1, 0, 5], [2, 0, 7]])
   expect counts.cells[1][2] == 7
@@ -20,4 +23,65 @@ test "the cells may add up to any Int, but no more" {
   expect CountTable.new([[most, 1]]) fails :too_large
   expect CountTable.new([[most], [1]]) fails :too_large
   expect CountTable.new([[most, 0], [0, 1]]) fails :too_large
+}
+
+fn ln_factorials(numbers: [Int]) -> F64 {
+  var sum = 0.0
+  for number in numbers { sum += F64(number + 1).ln_gamma() }
+  sum
+}
+
+// Fisher's formula, for the chance that shuffling the labels gives these cells.
+fn chance_of(cells: [List<Int>], totals: Totals) -> F64 {
+  ways = ln_factorials(totals.rows) + ln_factorials(totals.columns)
+  (ways - ln_factorials([totals.grand_total]) - ln_factorials(cells.flat_map(row => row))).exp()
+}
+
+test "each table is drawn as often as Fisher's formula says" {
+  totals = each(
+    Totals.new([3, 2, 4], [2, 4, 3]),
+    Totals.new([2, 0, 5, 1], [4, 0, 1, 3]),
+    Totals.new([30, 25], [20, 16, 19]),
+  )
+  possible = tables_with(totals.rows, totals.columns, largest_cell: totals.grand_total)
+  var rng = random.new(4), seen = Map.of(possible, cells => (cells, 0))
+  for _ in 0..40_000 {
+    seen.increment(CountTable.draw(totals, edit rng).table.cells)
+  }
+
+  expect seen.size == possible.size
+  expect fits(seen.values(), possible.map(cells => chance_of(cells, totals)))
+}
+
+test "a draw keeps the totals, and says that it's independent" (
+  rows: List<[u32; 4]>,
+  shift: u8,
+  seed: Int,
+) {
+  given = CountTable.new(rows.first_items(8).map(row => row.map(cell => Int(cell) << (shift % 26))))
+  var rng = random.new(seed)
+  sample = CountTable.draw(given.totals, edit rng)
+  expect CountTable.new(sample.table.cells).totals == given.totals
+  expect sample.origin == :independent
+}
+
+test "the largest totals can be drawn" {
+  third = Int.max_value() / 3
+  totals = Totals.new([third, third, third + 1], [Int.max_value() - 20, 19, 1])
+  var rng = random.new(5)
+  expect CountTable.new(CountTable.draw(totals, edit rng).table.cells).totals == totals
+}
+
+test "a draw keeps the shape of an empty table" {
+  var rng = random.new(6)
+  expect CountTable.draw(Totals.new([0, 0], []), edit rng).table.cells == [[], []]
+  expect CountTable.draw(Totals.new([], [0]), edit rng).table.totals.columns == [0]
+}
+
+test "the same random numbers give the same table" {
+  totals = Totals.new([300, 500, 200], [100, 450, 450])
+  var rng = random.new(7), twin = random.new(7)
+  first = CountTable.draw(totals, edit rng).table
+  expect CountTable.draw(totals, edit twin).table == first
+  expect CountTable.draw(totals, edit rng).table != first
 }

@@ -27,3 +27,35 @@ pub fn fits(seen: [Int], chances: [F64]) -> Bool {
 expect fits([5040, 4960], [0.5, 0.5])
 expect not fits([5300, 4700], [0.5, 0.5])
 expect not fits([4980, 4980, 40], [0.5, 0.5, 0.0])
+
+// Lists every table that has these totals and no cell above `largest_cell`, by trying them all.
+pub fn tables_with(rows: [Int], columns: [Int], largest_cell: Int) -> List<List<List<Int>>> {
+  if rows.is_empty() {
+    return if columns.all(left => left == 0) { [[]] } else { [] }
+  }
+
+  var tables = List<List<List<Int>>>()
+  for row in rows_with(rows[0], columns.map(left => min(left, largest_cell))) {
+    left = List.filled_by(columns.size, column => columns[column] - row[column])
+    for rest in tables_with(rows[1..], left, largest_cell) { tables.push([row] + rest) }
+  }
+
+  tables
+}
+
+fn rows_with(total: Int, limits: [Int]) -> List<List<Int>> {
+  if limits.is_empty() {
+    return if total == 0 { [[]] } else { [] }
+  }
+
+  var rows = List<List<Int>>()
+  for cell in 0..=min(total, limits[0]) {
+    for rest in rows_with(total - cell, limits[1..]) { rows.push([cell] + rest) }
+  }
+
+  rows
+}
+
+// These counts are OEIS A000681 and A001499.
+expect tables_with([2, 2, 2, 2], [2, 2, 2, 2], 2).size == 282
+expect tables_with([2, 2, 2, 2], [2, 2, 2, 2], 1).size == 90
