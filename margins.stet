@@ -7,11 +7,13 @@ import ./src/cells
 import ./src/counts
 import ./src/sample
 import ./src/totals
+import ./src/yes_no
 
 pub type Totals = totals.Totals
 pub type TotalsError = totals.TotalsError
 
 pub type CountTable = counts.CountTable
+pub type YesNoTable = yes_no.YesNoTable
 pub type TableError = cells.TableError
 
 pub type Sample<Table: Owned> = sample.Sample<Table>

@@ -3,13 +3,18 @@
 import ./totals { Totals, none_negative }
 
 // A cell is named by its row and then its column, both numbered from 0.
-pub type TableError = uneven_row(Int) | negative_cell(Int, Int) | too_large
+pub type TableError =
+  | uneven_row(Int)
+  | negative_cell(Int, Int)
+  | not_yes_or_no(Int, Int)
+  | too_large
 
 TableError is Shown {
   fn text(self) -> Text {
     match self {
       :uneven_row(row) => "row {row} isn't as long as row 0"
       :negative_cell(row, column) => "the cell in row {row}, column {column} is negative"
+      :not_yes_or_no(row, column) => "the cell in row {row}, column {column} is neither 0 nor 1"
       :too_large => "the cells add up to more than {Int.max_value()}"
     }
   }

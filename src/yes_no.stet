@@ -1,0 +1,67 @@
+// Tables of yes-or-no cells, such as which species were found on which islands.
+
+import ./bit_row { has_width, is_yes, yes_count }
+import ./cells { TableError, column_sum, has_totals, totals_of }
+import ./totals { Totals }
+
+pub type YesNoTable { rows: List<List<u64>>, pub readonly totals: Totals }
+  claim bits_have_totals(@rows, @totals)
+
+pub YesNoTable is Equal
+
+spec fn bits_have_totals(rows: [List<u64>], totals: Totals) -> Bool {
+  rows.size == totals.rows.size
+    and (every at, row in rows {
+      has_width(row, totals.columns.size) and yes_count(row) == totals.rows[at]
+    })
+    and every column, total in totals.columns { column_count(rows, column) == total }
+}
+
+spec fn column_count(rows: [List<u64>], column: Int) -> Int {
+  rows.count(row => is_yes(row, column))
+}
+
+// Makes a table from its rows, with 1 for yes and 0 for no.
+pub fn YesNoTable.new(cells: [List<Int>]) -> YesNoTable fails TableError {
+  claim if succeeds { has_totals(cells, result.totals.rows, result.totals.columns) }
+  claim if succeeds { result.cells() == cells }
+
+  for at, row in cells {
+    if row.find_where(cell => cell < 0 or cell > 1) is some(column) {
+      fail :not_yes_or_no(at, column)
+    }
+  }
+
+  totals = totals_of(cells)
+  rows = cells.map(row => bit_row.pack(row))
+  proof same_columns(rows, cells, totals.columns.size)
+  YesNoTable { rows, totals }
+}
+
+// Says whether a cell is a yes.
+pub fn YesNoTable.has(self, row: Int, column: Int) -> Bool {
+  require 0 <= row < @totals.rows.size, 0 <= column < @totals.columns.size
+  claim result == (@cells()[row][column] == 1)
+
+  bit_row.has(@rows[row], column)
+}
+
+// Returns the rows, with 1 for yes and 0 for no.
+pub fn YesNoTable.cells(self) -> List<List<Int>> {
+  claim has_totals(result, @totals.rows, @totals.columns)
+  claim every row in result {
+    every cell in row { 0 <= cell <= 1 }
+  }
+
+  claim every at, row in result { bit_row.matches(@rows[at], row) }
+
+  cells = @rows.map(row => bit_row.unpack(row, @totals.columns.size))
+  proof same_columns(@rows, cells, @totals.columns.size)
+  cells
+}
+
+proof fn same_columns(rows: [List<u64>], cells: [List<Int>], width: Int) {
+  require rows.size == cells.size
+  require every at, row in cells { row.size == width and bit_row.matches(rows[at], row) }
+  claim every column in 0..width { column_count(rows, column) == column_sum(cells, column) }
+}
