@@ -6,11 +6,13 @@ pub module
 import ./src/cells
 import ./src/counts
 import ./src/sample
+import ./src/shortfall
 import ./src/totals
 import ./src/yes_no
 
 pub type Totals = totals.Totals
 pub type TotalsError = totals.TotalsError
+pub type Shortfall = shortfall.Shortfall
 
 pub type CountTable = counts.CountTable
 pub type YesNoTable = yes_no.YesNoTable

@@ -33,6 +33,12 @@ pub spec fn column_sum(cells: [List<Int>], column: Int) -> Int {
   cells.sum(row => row.get(column) else 0)
 }
 
+pub spec fn is_yes_or_no(cells: [List<Int>]) -> Bool {
+  every row in cells {
+    every cell in row { 0 <= cell <= 1 }
+  }
+}
+
 // Adds up the rows and the columns.
 internal fn totals_of(cells: [List<Int>]) -> Totals fails TableError {
   claim if succeeds { has_totals(cells, result.rows, result.columns) }

@@ -59,3 +59,8 @@ fn rows_with(total: Int, limits: [Int]) -> List<List<Int>> {
 // These counts are OEIS A000681 and A001499.
 expect tables_with([2, 2, 2, 2], [2, 2, 2, 2], 2).size == 282
 expect tables_with([2, 2, 2, 2], [2, 2, 2, 2], 1).size == 90
+
+// Lists every list of `size` numbers from 0 to `most` that adds up to `total`.
+pub fn splits_of(total: Int, size: Size, most: Int) -> List<List<Int>> {
+  rows_with(total, List.filled(size, most))
+}

@@ -1,7 +1,7 @@
 // Tables of yes-or-no cells, such as which species were found on which islands.
 
 import ./bit_row { has_width, is_yes, yes_count }
-import ./cells { TableError, column_sum, has_totals, totals_of }
+import ./cells { TableError, column_sum, has_totals, is_yes_or_no, totals_of }
 import ./totals { Totals }
 
 pub type YesNoTable { rows: List<List<u64>>, pub readonly totals: Totals }
@@ -49,9 +49,7 @@ pub fn YesNoTable.has(self, row: Int, column: Int) -> Bool {
 // Returns the rows, with 1 for yes and 0 for no.
 pub fn YesNoTable.cells(self) -> List<List<Int>> {
   claim has_totals(result, @totals.rows, @totals.columns)
-  claim every row in result {
-    every cell in row { 0 <= cell <= 1 }
-  }
+  claim is_yes_or_no(result)
 
   claim every at, row in result { bit_row.matches(@rows[at], row) }
 
