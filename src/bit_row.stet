@@ -24,11 +24,19 @@ internal fn has(row: [u64], column: Int) -> Bool {
   (row[column / 64] >> (column % 64)) & 1 == 1
 }
 
+internal fn count(row: [u64]) -> Int {
+  claim result == yes_count(row)
+
+  row.sum(word => word.count_ones())
+}
+
+internal fn empty(width: Size) -> List<u64> { List.filled((width + 63) / 64, 0) }
+
 internal fn pack(cells: [Int]) -> List<u64> {
   proved require every cell in cells { 0 <= cell <= 1 }
   claim matches(result, cells) and yes_count(result) == cells.sum()
 
-  var row = List.filled((cells.size + 63) / 64, u64(0))
+  var row = empty(cells.size)
   for column, cell in cells {
     invariant row.size == (cells.size + 63) / 64
     invariant every at in 0..64 * row.size { is_yes(row, at) == (at < column and cells[at] == 1) }

@@ -1,3 +1,5 @@
+import random { Rng }
+
 // Says whether outcomes were seen about as often as their chances predict, by a chi-square test
 // that a fair sampler fails about once in a million seeds. The rare outcomes are judged as one.
 pub fn fits(seen: [Int], chances: [F64]) -> Bool {
@@ -63,4 +65,13 @@ expect tables_with([2, 2, 2, 2], [2, 2, 2, 2], 1).size == 90
 // Lists every list of `size` numbers from 0 to `most` that adds up to `total`.
 pub fn splits_of(total: Int, size: Size, most: Int) -> List<List<Int>> {
   rows_with(total, List.filled(size, most))
+}
+
+// Makes yes-or-no cells whose rows and columns range from nearly empty to nearly full.
+pub fn random_cells(height: Size, width: Size, edit rng: Rng) -> List<List<Int>> {
+  richness = List.filled_by(width, _ => rng.float())
+  List.filled_by(height, _ => {
+    commonness = 2.0 * rng.float()
+    richness.map(chance => Int(rng.chance(chance * commonness)))
+  })
 }

@@ -2,6 +2,8 @@
 
 import ./bit_row { has_width, is_yes, yes_count }
 import ./cells { TableError, column_sum, has_totals, is_yes_or_no, totals_of }
+import ./first_table { fill_greedily }
+import ./shortfall { Shortfall, find_shortfall, is_genuine }
 import ./totals { Totals }
 
 pub type YesNoTable { rows: List<List<u64>>, pub readonly totals: Totals }
@@ -36,6 +38,37 @@ pub fn YesNoTable.new(cells: [List<Int>]) -> YesNoTable fails TableError {
   rows = cells.map(row => bit_row.pack(row))
   proof same_columns(rows, cells, totals.columns.size)
   YesNoTable { rows, totals }
+}
+
+// Returns a table with these totals, or fails with the rows that make them impossible. The table
+// isn't random, and is about as nested as the totals allow.
+pub fn YesNoTable.with_totals(totals: Totals) -> YesNoTable fails Shortfall {
+  claim if succeeds { result.totals == totals }
+  claim if fails Shortfall(shortfall) { is_genuine(shortfall, totals) }
+
+  if find_shortfall(totals) is some(shortfall) { fail shortfall }
+  rows = fill_greedily(totals)
+  if not meets(rows, totals) { panic("totals with no shortfall weren't met") }
+  YesNoTable { rows, totals }
+}
+
+fn meets(rows: [List<u64>], totals: Totals) -> Bool {
+  claim if result { bits_have_totals(rows, totals) }
+
+  width = totals.columns.size
+  if rows.size != totals.rows.size { return false }
+  for at, row in rows {
+    if row.size != (width + 63) / 64 or bit_row.count(row) != totals.rows[at] { return false }
+    for spare in width..64 * row.size {
+      if bit_row.has(row, spare) { return false }
+    }
+  }
+
+  for column, total in totals.columns {
+    if rows.count(row => bit_row.has(row, column)) != total { return false }
+  }
+
+  true
 }
 
 // Says whether a cell is a yes.

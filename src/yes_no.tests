@@ -1,3 +1,6 @@
+import random
+import ./helpers { random_cells, splits_of, tables_with }
+
 test "a table knows its cells and its totals" {
   found = YesNoTable.new([[1, 0, 1], [0, 0, 1]])
   expect found.has(0, 2) and not found.has(1, 0)
@@ -14,4 +17,34 @@ test "cells that aren't a yes-or-no table are refused, with the place" {
   expect YesNoTable.new([[1, 0], [0, 2]]) fails :not_yes_or_no(1, 1)
   expect YesNoTable.new([[1, -1]]) fails :not_yes_or_no(0, 1)
   expect YesNoTable.new([[1, 0], [1]]) fails :uneven_row(1)
+}
+
+test "all small totals are either met or impossible" {
+  (height, width) = each((3, 3), (4, 3), (2, 5))
+  for total in 0..=height * width {
+    for rows in splits_of(total, height, most: width) {
+      for columns in splits_of(total, width, most: height) {
+        possible = tables_with(rows, columns, largest_cell: 1)
+        built = YesNoTable.with_totals(Totals.new(rows, columns)) catch Shortfall(_) {
+          expect possible.is_empty()
+          continue
+        }
+
+        expect possible.has(built.cells())
+      }
+    }
+  }
+}
+
+test "the totals of any table can be met" (height: u8, width: u8, seed: Int) {
+  var rng = random.new(seed)
+  totals = YesNoTable.new(random_cells(height, width, edit rng)).totals
+  expect YesNoTable.new(YesNoTable.with_totals(totals).cells()).totals == totals
+}
+
+test "impossible totals are refused, with the rows responsible" {
+  expect YesNoTable.with_totals(Totals.new([3, 1, 3], [3, 3, 1])) fails Shortfall {
+    rows: [0, 2],
+    ..,
+  }
 }
