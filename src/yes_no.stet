@@ -1,10 +1,12 @@
 // Tables of yes-or-no cells, such as which species were found on which islands.
 
+import random { Rng }
 import ./bit_row { has_width, is_yes, yes_count }
 import ./cells { TableError, column_sum, has_totals, is_yes_or_no, totals_of }
 import ./first_table { fill_greedily }
 import ./shortfall { Shortfall, find_shortfall, is_genuine }
 import ./totals { Totals }
+import ./trade { trade_rows }
 
 pub type YesNoTable { rows: List<List<u64>>, pub readonly totals: Totals }
   claim bits_have_totals(@rows, @totals)
@@ -89,6 +91,18 @@ pub fn YesNoTable.cells(self) -> List<List<Int>> {
   cells = @rows.map(row => bit_row.unpack(row, @totals.columns.size))
   proof same_columns(@rows, cells, @totals.columns.size)
   cells
+}
+
+// Trades entries at random between two different rows.
+internal fn YesNoTable.trade(edit self, first: Int, second: Int, edit rng: Rng) {
+  require 0 <= first < @totals.rows.size, 0 <= second < @totals.rows.size, first != second
+  claim @totals == old @totals
+
+  @rows.edit_two(
+    first,
+    second,
+    (edit one, edit other) => trade_rows(edit one, edit other, edit rng),
+  )
 }
 
 proof fn same_columns(rows: [List<u64>], cells: [List<Int>], width: Int) {
