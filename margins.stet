@@ -4,6 +4,7 @@
 pub module
 
 import ./src/cells
+import ./src/chain
 import ./src/counts
 import ./src/sample
 import ./src/shortfall
@@ -18,5 +19,7 @@ pub type CountTable = counts.CountTable
 pub type YesNoTable = yes_no.YesNoTable
 pub type TableError = cells.TableError
 
+pub type Chain = chain.Chain
+pub type Spacing = chain.Spacing
 pub type Sample<Table: Owned> = sample.Sample<Table>
 pub type Origin = sample.Origin

@@ -1,0 +1,76 @@
+import random
+import ./helpers { fits, random_cells, tables_with }
+
+test "a chain visits every table equally often" {
+  totals = each(
+    // Chains that skip the trades that change nothing are known to be biased on these totals.
+    Totals.new([1, 2, 1], [1, 2, 1]),
+    Totals.new([1, 1], [1, 1]),
+    Totals.new([3, 2, 2, 1], [2, 2, 1, 3]),
+    Totals.new([5, 1, 3, 2, 4, 2], [6, 0, 3, 3, 2, 3]),
+  )
+
+  possible = tables_with(totals.rows, totals.columns, largest_cell: 1)
+  var chain = Chain.new(YesNoTable.with_totals(totals), spacing: 40), rng = random.new(9)
+  var seen = Map.of(possible, cells => (cells, 0))
+  for _ in 0..10_000 { seen.increment(chain.next(edit rng).table.cells()) }
+  expect seen.size == possible.size and seen.values().all(times => times > 0)
+  expect fits(seen.values(), possible.map(_ => 1.0 / F64(possible.size)))
+}
+
+test "the first sample has forgotten the table that the chain began with" {
+  totals = Totals.new([3, 2, 2, 1], [2, 2, 1, 3])
+  possible = tables_with(totals.rows, totals.columns, largest_cell: 1)
+  start = Chain.new(YesNoTable.with_totals(totals), spacing: 1)
+  var rng = random.new(10), seen = Map.of(possible, cells => (cells, 0))
+  for _ in 0..3000 {
+    var chain = copy start
+    seen.increment(chain.next(edit rng).table.cells())
+  }
+
+  expect fits(seen.values(), possible.map(_ => 1.0 / F64(possible.size)))
+}
+
+test "samples keep the totals, and repeat with the random numbers" (
+  height: u8,
+  width: u8,
+  seed: Int,
+) {
+  var rng = random.new(seed)
+  start = YesNoTable.new(random_cells(height % 20, width, edit rng))
+  var chain = Chain.new(start, warm_up: 10)
+  var twin = Chain.new(start, warm_up: 10)
+  var twin_rng = copy rng
+  for _ in 0..3 {
+    sample = chain.next(edit rng)
+    expect YesNoTable.new(sample.table.cells()).totals == start.totals
+    expect twin.next(edit twin_rng).table == sample.table
+  }
+}
+
+test "a sample says how many trades led to it" {
+  var chain = Chain.new(YesNoTable.new([[1, 0], [0, 1]]), spacing: 7, warm_up: 100)
+  var rng = random.new(11)
+  expect chain.next(edit rng).origin == :chain(107)
+  expect "{chain.next(edit rng).origin}" == "from a chain, 7 trades apart"
+}
+
+test "a table whose rows can't trade is its own only sample" {
+  only =
+    each(YesNoTable.new([]), YesNoTable.new([[1, 0]]), YesNoTable.new([[1, 1], [1, 0], [0, 0]]))
+  var chain = Chain.new(only, spacing: 5), rng = random.new(12)
+  sample = chain.next(edit rng)
+  expect sample.table == only and sample.origin == :chain(0)
+}
+
+test "no trades are wasted on species that only live where all the others do" {
+  var cells = List<List<Int>>.filled(500, [1, 0, 0])
+  cells.append([[1, 1, 0], [1, 0, 1]])
+  chain = Chain.new(YesNoTable.new(cells))
+  expect chain.free_rows == [500, 501] and chain.spacing == 10
+}
+
+test "the default spacing grows when one row dwarfs the rest" {
+  expect default_spacing([4, 5, 6]) == 15
+  expect default_spacing([101] + List.filled(99, 1)) == 5100
+}
