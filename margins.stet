@@ -6,6 +6,7 @@ pub module
 import ./src/cells
 import ./src/chain
 import ./src/counts
+import ./src/ranking
 import ./src/sample
 import ./src/shortfall
 import ./src/totals
@@ -23,3 +24,6 @@ pub type Chain = chain.Chain
 pub type Spacing = chain.Spacing
 pub type Sample<Table: Owned> = sample.Sample<Table>
 pub type Origin = sample.Origin
+
+pub type Ranking = ranking.Ranking
+pub type NotANumber = ranking.NotANumber

@@ -1,0 +1,106 @@
+// Where an observed statistic falls among the same statistic of random tables.
+
+import ./sample { Origin }
+
+// Values that differ by less than this fraction are tied. Two tables can have the same statistic
+// and round it differently, and missing such ties would make p-values too small.
+const tie_tolerance = 1e-12
+
+// `below`, `tied` and `above` count the sampled `values` on each side of the observed one.
+pub type Ranking {
+  pub readonly observed: F64,
+  pub readonly values: List<F64>,
+  pub readonly below: Size,
+  pub readonly tied: Size,
+  pub readonly above: Size,
+  pub readonly origin: Origin,
+}
+  claim @below + @tied + @above == @values.size
+
+  // A sample only counts in the observed table's favor if it's strictly less extreme.
+  claim @below <= @values.count(value => value < @observed)
+  claim @above <= @values.count(value => value > @observed)
+
+// The statistic was NaN for some table, so there's no saying where that table falls.
+pub data NotANumber {}
+
+NotANumber is Shown {
+  fn text(self) -> Text {
+    "the statistic isn't a number for some table with these totals"
+  }
+}
+
+internal fn Ranking.new(observed: F64, take values: List<F64>, origin: Origin) -> Ranking
+    fails NotANumber {
+  claim fails == (observed.is_nan() or (old values).any(value => value.is_nan()))
+  claim if succeeds {
+    identical(result.observed, observed)
+      and identical(result.values, old values)
+      and result.origin == origin
+  }
+
+  if observed.is_nan() or values.any(value => value.is_nan()) { fail NotANumber {} }
+  var below = 0, tied = 0, above = 0
+  for value in values {
+    if value < observed and not is_near(value, observed) {
+      below += 1
+    } else if value > observed and not is_near(value, observed) {
+      above += 1
+    } else {
+      tied += 1
+    }
+  }
+
+  Ranking { observed, values, below, tied, above, origin }
+}
+
+// The comparison is strict so that an infinity is near nothing but itself.
+fn is_near(a: F64, b: F64) -> Bool {
+  a == b or (a - b).abs() < tie_tolerance * min(a.abs(), b.abs())
+}
+
+// The p-value for a statistic at least as high as the observed one.
+pub fn Ranking.p_high(self) -> F64 { @share_with_observed(@above + @tied) }
+
+// The p-value for a statistic at least as low as the observed one.
+pub fn Ranking.p_low(self) -> F64 { @share_with_observed(@below + @tied) }
+
+// Twice the smaller of the one-sided p-values, and at most 1.
+pub fn Ranking.p_two_sided(self) -> F64 { min(1.0, 2.0 * min(@p_low(), @p_high())) }
+
+// The observed table is one of the possible tables, so it counts as a sample too.
+fn Ranking.share_with_observed(self, samples: Int) -> F64 {
+  F64(samples + 1) / F64(@values.size + 1)
+}
+
+// The mean of the sampled values, or none if there are none or it isn't finite.
+pub fn Ranking.mean(self) -> F64? {
+  // Measuring from one of the values makes the mean exact when they're all the same.
+  base = try @values.first()
+  var offset = 0.0
+  for value in @values { offset += (value - base) / F64(@values.size) }
+  finite(base + offset)
+}
+
+// How many standard deviations the observed value is above the mean of the sampled ones. It's none
+// if those are all tied with each other, or the answer isn't finite.
+pub fn Ranking.effect_size(self) -> F64? {
+  mean = try @mean()
+  if @values.all(value => is_near(value, mean)) { return none }
+
+  // Unlike a sum of squares, `hypot` copes with very large and very small values.
+  var distance = 0.0
+  for value in @values { distance = distance.hypot(value - mean) }
+  deviation = try finite(distance / F64(@values.size - 1).sqrt())
+  finite((@observed - mean) / deviation)
+}
+
+fn finite(number: F64) -> F64? {
+  if number.is_finite() { number } else { none }
+}
+
+Ranking is Shown {
+  fn text(self) -> Text {
+    "of {@values.size.with_noun("sample", "samples")} ({@origin}), {@below} below, {@tied} tied and {@above} above"
+  }
+}
