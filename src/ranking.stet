@@ -1,6 +1,15 @@
 // Where an observed statistic falls among the same statistic of random tables.
 
+import random { Rng }
+import ./chain { Chain, Spacing }
+import ./counts { CountTable }
 import ./sample { Origin }
+import ./shortfall { Shortfall }
+import ./totals { Totals }
+import ./yes_no { YesNoTable }
+
+// With this many samples, a one-sided p-value is a multiple of 0.0001.
+const default_samples = 9999
 
 // Values that differ by less than this fraction are tied. Two tables can have the same statistic
 // and round it differently, and missing such ties would make p-values too small.
@@ -30,8 +39,101 @@ NotANumber is Shown {
   }
 }
 
-internal fn Ranking.new(observed: F64, take values: List<F64>, origin: Origin) -> Ranking
-    fails NotANumber {
+// Ranks a table of counts among independent draws with its totals.
+pub fn Ranking.of_counts<E>(
+  observed: CountTable,
+  statistic: fn(CountTable) -> F64 fails E,
+  edit rng: Rng,
+  samples: Size = default_samples,
+) -> Ranking fails E | NotANumber {
+  claim if succeeds {
+    result.values.size == samples and result.origin == :independent
+  }
+
+  Ranking.of_count_totals(observed.totals, statistic(observed), statistic, edit rng, samples)
+}
+
+// The same, for when only the table's totals and its statistic are known.
+pub fn Ranking.of_count_totals<E>(
+  totals: Totals,
+  observed: F64,
+  statistic: fn(CountTable) -> F64 fails E,
+  edit rng: Rng,
+  samples: Size = default_samples,
+) -> Ranking fails E | NotANumber {
+  claim if succeeds {
+    result.values.size == samples and result.origin == :independent
+  }
+
+  var values = List<F64>()
+  for _ in 0..samples {
+    values.push(statistic(CountTable.draw(totals, edit rng).table))
+  }
+
+  Ranking.new(observed, values, :independent)
+}
+
+// Ranks a yes-or-no table among samples from a chain of trades that passes through it.
+//
+// This is the serial test of Besag and Clifford (1989). The observed table takes a random place in
+// the chain, which then runs both ways from there. If that table is just a random one, every place
+// is then alike, so the p-values are valid however slowly the chain mixes. Too short a spacing
+// makes a real pattern harder to detect, and can't invent one.
+pub fn Ranking.of_yes_no<E>(
+  observed: YesNoTable,
+  statistic: fn(YesNoTable) -> F64 fails E,
+  edit rng: Rng,
+  samples: Size = default_samples,
+  spacing: Spacing? = none,
+) -> Ranking fails E | NotANumber {
+  claim if succeeds { result.values.size == samples and result.origin is :chain(_) }
+
+  value = statistic(observed)
+
+  // Trades are reversible, so the run backward is made just as the run forward is.
+  start = Chain.new(observed, spacing, warm_up: 0)
+  earlier = rng.below(samples + 1)
+  var values = values_along(start, statistic, edit rng, earlier)
+  values.reverse()
+  values.append(values_along(start, statistic, edit rng, samples - earlier))
+  Ranking.new(value, values, :chain(start.spacing))
+}
+
+// The same, for when only the table's totals and its statistic are known. The chain can't pass
+// through the observed table, so these p-values are only as good as its warm-up and its mixing.
+pub fn Ranking.of_yes_no_totals<E>(
+  totals: Totals,
+  observed: F64,
+  statistic: fn(YesNoTable) -> F64 fails E,
+  edit rng: Rng,
+  samples: Size = default_samples,
+  spacing: Spacing? = none,
+  warm_up: Size? = none,
+) -> Ranking fails E | Shortfall | NotANumber {
+  claim if succeeds { result.values.size == samples and result.origin is :chain(_) }
+
+  start = Chain.new(YesNoTable.with_totals(totals), spacing, warm_up)
+  Ranking.new(observed, values_along(start, statistic, edit rng, samples), :chain(start.spacing))
+}
+
+fn values_along<E>(
+  start: Chain,
+  statistic: fn(YesNoTable) -> F64 fails E,
+  edit rng: Rng,
+  samples: Size,
+) -> List<F64> fails E {
+  claim if succeeds { result.size == samples }
+
+  var chain = copy start, values = List<F64>()
+  for _ in 0..samples {
+    _ = chain.advance(edit rng)
+    values.push(statistic(chain.table))
+  }
+
+  values
+}
+
+fn Ranking.new(observed: F64, take values: List<F64>, origin: Origin) -> Ranking fails NotANumber {
   claim fails == (observed.is_nan() or (old values).any(value => value.is_nan()))
   claim if succeeds {
     identical(result.observed, observed)

@@ -1,3 +1,6 @@
+import random
+import ./helpers { fits, tables_with }
+
 fn rank(observed: F64, values: [F64]) -> Ranking { Ranking.new(observed, values, :independent) }
 
 test "ties count against the observed value on both sides" {
@@ -53,4 +56,74 @@ test "p-values are never smaller than a plain count gives" (observed: F64, value
   expect F64(values.count(value => value >= observed) + 1) / tables <= ranking.p_high() <= 1.0
   expect F64(values.count(value => value <= observed) + 1) / tables <= ranking.p_low() <= 1.0
   expect 0.0 < ranking.p_two_sided() <= 1.0
+}
+
+fn first_cell(counts: CountTable) -> F64 { F64(counts.cells[0][0]) }
+
+test "the lady tasting tea gets Fisher's p-value of 17 in 70" {
+  cups = CountTable.new([[3, 1], [1, 3]])
+  var rng = random.new(13), twin = random.new(13)
+  ranking = Ranking.of_counts(cups, first_cell, edit rng, samples: 40_000)
+  expect (ranking.p_high() - 17.0 / 70.0).abs() < 0.01
+  expect ranking.observed == 3.0 and ranking.origin == :independent
+  expect Ranking.of_count_totals(cups.totals, 3.0, first_cell, edit twin, 40_000).values
+    == ranking.values
+}
+
+// Reads the cells as a binary number, so that no two tables are tied.
+fn as_number(cells: [List<Int>]) -> F64 {
+  var number = 0.0
+  for cell in cells.flat_map(row => row) { number = 2.0 * number + F64(cell) }
+  number
+}
+
+fn table_number(found: YesNoTable) -> F64 { as_number(found.cells()) }
+
+test "a yes-or-no table gets the p-value that listing every table gives" {
+  totals = Totals.new([3, 2, 2, 1], [2, 2, 1, 3])
+  possible = tables_with(totals.rows, totals.columns, largest_cell: 1)
+  cells = possible[each(3, 15)]
+  exact = F64(possible.count(other => as_number(other) >= as_number(cells))) / F64(possible.size)
+  var rng = random.new(14)
+  from_table = Ranking.of_yes_no(YesNoTable.new(cells), table_number, edit rng)
+  from_totals = Ranking.of_yes_no_totals(totals, as_number(cells), table_number, edit rng)
+  for ranking in [from_table, from_totals] {
+    expect (ranking.p_high() - exact).abs() < 0.025
+    expect ranking.values.size == 9999 and ranking.origin == :chain(20)
+  }
+}
+
+// A chain that only ran forward would put the observed table at an extreme too often.
+test "a random table takes each rank equally often, even if the chain barely moves" {
+  totals = Totals.new([3, 3, 2, 2], [2, 2, 2, 2, 2])
+  possible = tables_with(totals.rows, totals.columns, largest_cell: 1)
+  var rng = random.new(15), seen = List.filled(10, 0)
+  for _ in 0..20_000 {
+    observed = YesNoTable.new(possible[rng.below(possible.size)])
+    ranking = Ranking.of_yes_no(observed, table_number, edit rng, samples: 9, spacing: 1)
+    seen[ranking.below + rng.below(ranking.tied + 1)] += 1
+  }
+
+  expect fits(seen, [0.1; 10])
+}
+
+test "impossible totals can't be ranked" {
+  var rng = random.new(16)
+  expect Ranking.of_yes_no_totals(
+    Totals.new([2, 0], [2, 0]),
+    1.0,
+    _ => 1.0,
+    edit rng,
+  ) fails Shortfall { rows: [0], .. }
+}
+
+data EmptyCorner {}
+
+test "a statistic's own failure reaches the caller" {
+  var rng = random.new(17)
+  expect Ranking.of_counts(
+    CountTable.new([[1, 0], [0, 1]]),
+    counts => if counts.cells[0][0] == 0 { fail EmptyCorner {} } else { 1.0 },
+    edit rng,
+  ) fails EmptyCorner {}
 }
