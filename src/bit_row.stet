@@ -30,6 +30,14 @@ internal fn count(row: [u64]) -> Int {
   row.sum(word => word.count_ones())
 }
 
+internal fn count_shared(row: [u64], other: [u64]) -> Int {
+  require row.size == other.size
+
+  var shared = 0
+  for at, word in row { shared += (word & other[at]).count_ones() }
+  shared
+}
+
 internal fn empty(width: Size) -> List<u64> { List.filled((width + 63) / 64, 0) }
 
 internal fn pack(cells: [Int]) -> List<u64> {

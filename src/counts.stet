@@ -19,6 +19,25 @@ pub fn CountTable.new(cells: [List<Int>]) -> CountTable fails TableError {
   CountTable { cells, totals: totals_of(cells) }
 }
 
+// Pearson's statistic, which is 0 when every row has the same proportions. Empty rows and columns
+// add nothing to it.
+pub fn CountTable.chi_square(self) -> F64 {
+  grand_total = @totals.grand_total
+  var sum = 0.0
+  for row, row_total in @totals.rows {
+    for column, column_total in @totals.columns {
+      if row_total == 0 or column_total == 0 { continue }
+
+      // Both of these are scaled by the grand total, so that the subtraction is exact.
+      expected = i128(row_total) * column_total
+      excess = F64(i128(@cells[row][column]) * grand_total - expected)
+      sum += excess * excess / (F64(expected) * F64(grand_total))
+    }
+  }
+
+  sum
+}
+
 // Draws a table as if each item's column were independent of its row, so a table is as likely as
 // it would be if the items' column labels were shuffled. The time depends on the number of cells,
 // and not on the counts.

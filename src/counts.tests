@@ -85,3 +85,12 @@ test "the same random numbers give the same table" {
   expect CountTable.draw(totals, edit twin).table == first
   expect CountTable.draw(totals, edit rng).table != first
 }
+
+test "chi-square matches cases worked by hand" {
+  expect CountTable.new([[3, 1], [1, 3]]).chi_square() == 2.0
+  expect CountTable.new([[10, 0, 20], [0, 0, 0], [30, 0, 40]])
+    .chi_square()
+    .is_near(50.0 / 63.0, 1e-14)
+  expect CountTable.new([[1, 2], [1 << 60, 1 << 61]]).chi_square() == 0.0
+  expect CountTable.new([[0, 0]]).chi_square() == 0.0
+}

@@ -93,6 +93,30 @@ pub fn YesNoTable.cells(self) -> List<List<Int>> {
   cells
 }
 
+// The number of columns in which both rows have a yes. It's low for species that avoid each other.
+pub fn YesNoTable.shared(self, first: Int, second: Int) -> Int {
+  require 0 <= first < @totals.rows.size, 0 <= second < @totals.rows.size
+
+  bit_row.count_shared(@rows[first], @rows[second])
+}
+
+// Stone and Roberts's C-score, which is high when rows tend to avoid each other. For two rows,
+// it's the number of pairs of columns in which each row has a yes that the other lacks. This is
+// its mean over all pairs of rows, or 0 if there are none.
+pub fn YesNoTable.c_score(self) -> F64 {
+  totals = @totals.rows
+  if totals.size < 2 { return 0.0 }
+  var checkerboards: i128 = 0
+  for first in 0..totals.size {
+    for second in 0..first {
+      both = @shared(first, second)
+      checkerboards += i128(totals[first] - both) * (totals[second] - both)
+    }
+  }
+
+  F64(checkerboards) / (F64(totals.size) * F64(totals.size - 1) / 2.0)
+}
+
 // Trades entries at random between two different rows.
 internal fn YesNoTable.trade(edit self, first: Int, second: Int, edit rng: Rng) {
   require 0 <= first < @totals.rows.size, 0 <= second < @totals.rows.size, first != second

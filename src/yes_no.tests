@@ -48,3 +48,27 @@ test "impossible totals are refused, with the rows responsible" {
     ..,
   }
 }
+
+test "shared columns and the C-score match a count of the cells" (
+  height: u8,
+  width: u8,
+  seed: Int,
+) {
+  var rng = random.new(seed), checkerboards = 0, pairs = 0
+  cells = random_cells(height % 6, width, edit rng)
+  found = YesNoTable.new(cells)
+  for first, one in cells {
+    for second, other in cells[..first] {
+      both = List.filled_by(width, column => one[column] * other[column])
+      expect found.shared(first, second) == both.sum()
+      pairs += 1
+      for left in 0..width {
+        for right in 0..width {
+          checkerboards += Int(one[left] > other[left] and one[right] < other[right])
+        }
+      }
+    }
+  }
+
+  expect found.c_score() == if pairs == 0 { 0.0 } else { F64(checkerboards) / F64(pairs) }
+}
