@@ -1,5 +1,6 @@
 // Tables of counts.
 
+import math { ExactSum }
 import random { Rng }
 import ./cells { TableError, column_sum, has_totals, totals_of }
 import ./sample { Sample }
@@ -23,7 +24,9 @@ pub fn CountTable.new(cells: [List<Int>]) -> CountTable fails TableError {
 // add nothing to it.
 pub fn CountTable.chi_square(self) -> F64 {
   grand_total = @totals.grand_total
-  var sum = 0.0
+
+  // A plain sum of many cells drifts far enough to hide the ties between tables.
+  var sum = ExactSum.new()
   for row, row_total in @totals.rows {
     for column, column_total in @totals.columns {
       if row_total == 0 or column_total == 0 { continue }
@@ -31,11 +34,11 @@ pub fn CountTable.chi_square(self) -> F64 {
       // Both of these are scaled by the grand total, so that the subtraction is exact.
       expected = i128(row_total) * column_total
       excess = F64(i128(@cells[row][column]) * grand_total - expected)
-      sum += excess * excess / (F64(expected) * F64(grand_total))
+      sum.add(excess * excess / (F64(expected) * F64(grand_total)))
     }
   }
 
-  sum
+  sum.value()
 }
 
 // Draws a table as if each item's column were independent of its row, so a table is as likely as

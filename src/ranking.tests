@@ -127,3 +127,18 @@ test "a statistic's own failure reaches the caller" {
     edit rng,
   ) fails EmptyCorner {}
 }
+
+// Each row and column has one item, so every table has the same chi-square.
+test "rounding doesn't break the ties of a large, sparse table" {
+  set_time_limit(120s)
+  ones = List.filled(700, 1)
+  var rng = random.new(18)
+  ranking = Ranking.of_count_totals(
+    Totals.new(ones, ones),
+    700.0 * 699.0,
+    counts => counts.chi_square(),
+    edit rng,
+    samples: 3,
+  )
+  expect ranking.tied == 3
+}
