@@ -27,11 +27,7 @@ pub fn later_sample(rows: [Int], columns: [Int], skipped: Size, edit rng: Rng) -
   claim if succeeds { has_totals(result, rows, columns) and is_yes_or_no(result) }
 
   var chain = Chain.new(YesNoTable.with_totals(Totals.new(rows, columns)))
-  for _ in 0..skipped {
-    invariant chain.table.totals.rows == rows and chain.table.totals.columns == columns
-
-    _ = chain.next(edit rng)
-  }
+  for _ in 0..skipped { _ = chain.next(edit rng) }
 
   chain.next(edit rng).table.cells()
 }

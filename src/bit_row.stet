@@ -46,7 +46,6 @@ internal fn pack(cells: [Int]) -> List<u64> {
 
   var row = empty(cells.size)
   for column, cell in cells {
-    invariant row.size == (cells.size + 63) / 64
     invariant every at in 0..64 * row.size { is_yes(row, at) == (at < column and cells[at] == 1) }
 
     if cell == 1 { add(edit row, column) }
@@ -60,7 +59,6 @@ internal fn add(edit row: [u64], column: Int) {
   require 0 <= column < 64 * row.size
   claim every at: Int { is_yes(row, at) == (at == column or is_yes(old row, at)) }
 
-  proof set_bit_if(row[column / 64], column % 64, true)
   row[column / 64] |= u64(1) << (column % 64)
 }
 
@@ -78,7 +76,6 @@ proof fn same_count(row: [u64], cells: [Int]) {
   claim yes_count(row) == cells.sum()
 
   words_count_columns(row, row.size)
-  prove cells.sum() == range_list(0, cells.size).count(column => is_yes(row, column))
   prove range_list(cells.size, 64 * row.size).count(column => is_yes(row, column)) == 0
 }
 

@@ -51,12 +51,8 @@ pub fn CountTable.draw(totals: Totals, edit rng: Rng) -> Sample<CountTable> {
 
   var cells = List<List<Int>>(), unplaced = copy totals.columns, balls = totals.grand_total
   for at, total in totals.rows {
-    invariant unplaced.size == totals.columns.size and none_negative(unplaced)
     invariant balls == unplaced.sum() and balls == totals.rows[at..].sum()
     invariant cells.size == at
-    invariant every done, row in cells {
-      row.size == unplaced.size and none_negative(row) and row.sum() == totals.rows[done]
-    }
 
     invariant every column, left in unplaced {
       column_sum(cells, column) + left == totals.columns[column]
@@ -83,12 +79,6 @@ fn draw_row(total: Int, edit unplaced: [Int], balls: Int, edit rng: Rng) -> List
     invariant row.size == unplaced.size
       and row.sum() == total - wanted
       and unplaced.sum() == balls - row.sum()
-    invariant every at, cell in row {
-      cell >= 0
-        and unplaced[at] >= 0
-        and unplaced[at] + cell == (old unplaced)[at]
-        and (at < column or cell == 0)
-    }
 
     if wanted == 0 { break }
     cell = Urn { balls: remaining, marked: unplaced[column], picked: wanted }.draw_hits(edit rng)

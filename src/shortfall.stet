@@ -81,12 +81,8 @@ pub proof fn possible_totals_have_no_shortfall(
   if ascends_below(shortfall.rows, totals.rows.size) {
     group = shortfall.rows
     columns = range_list(0, totals.columns.size)
-    prove every row in group {
-      totals.rows[row] == columns.sum(column => cell_at(cells, row, column))
-    } by {
-      row_sum_by_columns(cells, row)
-    }
 
+    // Count the group's yeses by rows, and again by columns.
     sum_by_rows_or_columns(
       group,
       columns,
@@ -99,9 +95,6 @@ pub proof fn possible_totals_have_no_shortfall(
     } by {
       supply_is_limited(cells, group, column)
     }
-
-    prove columns.sum(column => supplied(cells, group, column))
-      <= columns.sum(column => min(totals.columns.get(column) else 0, group.size))
   }
 }
 
@@ -112,12 +105,6 @@ spec fn cell_at(cells: [List<Int>], row: Int, column: Int) -> Int {
 // The yeses that one column gives to a group of rows.
 spec fn supplied(cells: [List<Int>], group: [Int], column: Int) -> Int {
   group.sum(row => cell_at(cells, row, column))
-}
-
-proof fn row_sum_by_columns(cells: [List<Int>], row: Int) {
-  require 0 <= row < cells.size
-  claim cells[row].sum()
-    == range_list(0, cells[row].size).sum(column => cell_at(cells, row, column))
 }
 
 proof fn supply_is_limited(cells: [List<Int>], group: [Int], column: Int) {

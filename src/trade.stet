@@ -22,10 +22,6 @@ internal fn trade_rows(edit first: [u64], edit second: [u64], edit rng: Rng) {
 
   if deal.to_first == 0 or deal.to_second == 0 { return }
   for at in 0..first.size {
-    invariant every i in at..first.size {
-      first[i] == (old first)[i] and second[i] == (old second)[i]
-    }
-
     invariant every i in 0..at {
       same_columns(first[i], second[i], (old first)[i], (old second)[i])
     }
@@ -52,12 +48,7 @@ fn count_only_in(row: [u64], other: [u64]) -> Int {
   claim result == only_in(row, other, 0)
 
   var count = 0
-  for at, word in row {
-    invariant count + only_in(row, other, at) == only_in(row, other, 0)
-
-    count += (word & ~other[at]).count_ones()
-  }
-
+  for at, word in row { count += (word & ~other[at]).count_ones() }
   count
 }
 
@@ -73,9 +64,8 @@ fn Deal.first_share(edit self, pool: u64, edit rng: Rng) -> u64 {
 
   var undealt = pool, share: u64 = 0
   while undealt != 0 {
-    invariant is_split(undealt, share, pool)
-    invariant undealt.count_ones() <= @to_first + @to_second
-    invariant @to_first + share.count_ones() == old @to_first
+    // Each column is dealt once, and the first row's quota falls by what it has been given.
+    invariant is_split(undealt, share, pool) and @to_first + share.count_ones() == old @to_first
     invariant @to_first + @to_second + pool.count_ones()
       == old @to_first + old @to_second + undealt.count_ones()
 

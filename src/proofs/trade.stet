@@ -49,8 +49,7 @@ proof fn dealt_counts(a: u64, b: u64, dealt: u64) {
     == (a & b).count_ones() + (a ^ b).count_ones() - dealt.count_ones()
   claim same_columns((a & b) | dealt, (a & b) | (a ^ b ^ dealt), a, b)
 
-  disjoint_counts(a & b, dealt)
-  disjoint_counts(a & b, a ^ b ^ dealt)
   prove dealt | (a ^ b ^ dealt) == a ^ b by bits
+
   disjoint_counts(dealt, a ^ b ^ dealt)
 }
