@@ -11,3 +11,13 @@
 4. A sample from a chain of trades is never passed off as an independent one.
 5. A report never makes my table look more remarkable than it is: ties count against it, and a p-value is never 0.
 6. The same random numbers give me the same samples.
+
+## Other rules that a user would notice
+- Values that differ by less than one part in 10^12 are tied, so that rounding doesn't split a tie. A statistic whose own rounding is larger than that, as when terms cancel to near 0, should round its result.
+- The two-sided p-value is twice the smaller one-sided one, and at most 1.
+- `mean()` is none if there are no samples or one is infinite. `effect_size()` is also none if the samples don't vary, or the observed value is infinite.
+- A trade that changes nothing still counts as a trade.
+- A row is left out of trades if it has only the full columns, or every column that isn't empty. If fewer than two rows remain, the table is the only one with its totals, and each sample is that table, with the origin `:chain(0)`.
+- The default spacing is 5 trades for each row that can trade, or more if one row can trade far more entries than the average. The default warm-up is 20 times that, whatever spacing is given.
+- A chain's first sample counts the warm-up among its trades. A ranking's origin gives just the spacing.
+- A table may have no rows or no columns. `new` can't tell the width of a table with no rows, and takes it as 0.

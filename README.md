@@ -1,2 +1,98 @@
 # margins
-A Stet package that draws random tables with fixed row and column totals, for judging whether an observed pattern is remarkable. SPEC.md describes it, and NOTES.md has the rules that it must keep.
+A Stet package that draws random tables with the same row and column totals as yours, for judging whether an observed pattern is remarkable. It handles tables of counts, and yes-or-no tables such as species by island.
+
+Add it to your project with `stet add PATH_TO_THIS_FOLDER you/margins`. To see it at work on Darwin's finches, run `stet run demo/main.stet` here.
+
+## Do two species avoid each other?
+```stet
+import you/margins { Ranking, YesNoTable }
+import random
+
+fn main() {
+  // Each row is a species, and each column is an island.
+  observed = YesNoTable.new([
+    [1, 1, 1, 1, 0, 0, 0, 0],
+    [0, 0, 0, 0, 1, 1, 1, 1],
+    [1, 0, 1, 0, 1, 1, 0, 0],
+    [0, 1, 1, 0, 0, 1, 0, 1],
+    [1, 0, 0, 1, 1, 0, 1, 0],
+  ])
+
+  var rng = random.new(2027)
+  ranking = Ranking.of_yes_no(observed, found => F64(found.shared(0, 1)), edit rng)
+  Console.print("{ranking}")
+  Console.print("The chance of sharing so few islands is {ranking.p_low().to_fixed(3)}")
+}
+```
+```text
+of 9,999 samples (from a chain, 25 trades apart), 0 below, 550 tied and 9449 above
+The chance of sharing so few islands is 0.055
+```
+
+## Drawing tables from totals
+```stet
+import you/margins { Chain, CountTable, Totals, YesNoTable }
+import random
+
+fn main() {
+  var rng = random.new(2027)
+  totals = Totals.new(rows: [2, 1, 2], columns: [2, 2, 1])
+
+  counts = CountTable.draw(totals, edit rng)
+  Console.print("{counts.table.cells}, {counts.origin}")
+
+  var chain = Chain.new(YesNoTable.with_totals(totals))
+  for _ in 0..2 {
+    sample = chain.next(edit rng)
+    Console.print("{sample.table.cells()}, {sample.origin}")
+  }
+
+  _ = YesNoTable.with_totals(Totals.new([3, 1, 3], [3, 3, 1])) catch e { Console.print("{e}") }
+}
+```
+```text
+[[1, 0, 1], [0, 1, 0], [1, 1, 0]], drawn independently
+[[0, 1, 1], [1, 0, 0], [1, 1, 0]], from a chain, 315 trades apart
+[[0, 1, 1], [1, 0, 0], [1, 1, 0]], from a chain, 15 trades apart
+no yes-or-no table has these totals: rows 0, 2 need 6 yeses, but the columns can supply only 5
+```
+
+## The calls
+Rows and columns are numbered from 0. The same `random.Rng` state gives the same samples.
+
+| Call | What it does |
+|-|-|
+| `Totals.new(rows, columns)` | Fails with a `TotalsError` if a total is negative, or the two sums differ or don't fit in an Int. |
+| `CountTable.new(cells)` | Makes a table from its rows, or fails with a `TableError`. It has `cells`, `totals` and `chi_square()`. |
+| `CountTable.draw(totals, edit rng)` | Draws a `Sample` as if row and column labels were independent. |
+| `YesNoTable.new(cells)` | Makes a table from rows of 0 and 1, or fails with a `TableError`. It has `cells()`, `totals`, `has(row, column)`, `shared(row, row)` and `c_score()`. |
+| `YesNoTable.with_totals(totals)` | Builds a table that isn't random, or fails with a `Shortfall`: the `rows` responsible, the yeses `needed` and those `available`. |
+| `Chain.new(start, spacing:, warm_up:)` | Starts a chain of trades between rows. `next(edit rng)` returns each `Sample`. |
+| `Ranking.of_counts(observed, statistic, edit rng, samples:)` | Ranks a table among independent draws. |
+| `Ranking.of_yes_no(observed, statistic, edit rng, samples:, spacing:)` | Ranks a table among samples from a chain that passes through it. |
+| `Ranking.of_count_totals`, `Ranking.of_yes_no_totals` | The same, with the totals and the observed statistic's value in place of the table. |
+
+A `Sample` has a `table` and an `origin`, which is `:independent`, or `:chain(trades)` with the number of trades since the sample before.
+
+A statistic is any function from a table to an F64. It may fail or be infinite, but a NaN is refused with `NotANumber`. A `Ranking` has the `observed` value, the sampled `values` (9,999 by default), how many of them are `below`, `tied` and `above`, and their `origin`. It gives `p_low()`, `p_high()`, `p_two_sided()`, `mean()` and `effect_size()`. Ties count against the observed table, and that table counts as one more sample, so a p-value is never 0.
+
+**How far to trust a chain.** Neighboring samples resemble each other, and the default `spacing` and `warm_up` are rules of thumb. `Ranking.of_yes_no` doesn't depend on them to be valid, since it uses Besag and Clifford's serial test: too short a spacing can hide a pattern, but doesn't make false alarms more common than the p-value says. `Chain` and `of_yes_no_totals` do depend on them, so raise both and see that your answer stays the same.
+
+**Speed.** On one core, a draw of counts takes 0.1 to 0.4 microseconds a cell, however large the counts are. A yes-or-no sample at the default spacing takes about 15 microseconds at 50 by 50, 6 ms at 1,000 by 1,000 (a fifth full), and 0.13 s at 10,000 by 10,000 (a hundredth full). `c_score()` looks at every pair of rows, so on a tall table it takes longer than the sampling does.
+
+## What's proved
+These hold for every call that returns, whatever the random numbers are. For `with_totals` and its refusals, they rest on the check in the next section.
+- Every table that's drawn, built or reached by trades has exactly the given row and column totals. No cell is negative, and a yes-or-no table's are all 0 or 1.
+- `Totals.new` accepts exactly the totals described above.
+- Totals that some yes-or-no table has are never refused. The rows that a refusal names really do need more yeses than the columns can give them, and its two numbers are right.
+- A draw of counts says that it's independent, and a chain's sample says that it came from a chain.
+- A ranking's three counts add up to the number of samples, and it counts no more of them `below` or `above` than really are.
+
+## What's checked on every call
+`YesNoTable.with_totals` checks the table that it builds, or the shortfall that it finds, and would panic rather than return a wrong one. That it never has to is tested, on all the totals of some small shapes and on random larger ones.
+
+## What's only tested
+- That the samples are fair. Counts are compared with Fisher's formula, and chains with a list of every possible table. The chances for counts are worked out in floating point, so they can be off by up to about one part in 10,000 when the totals near the largest Int, and by far less at ordinary sizes.
+- That a refusal names the group of rows that falls furthest short.
+- The statistics, the p-values and the effect size. These include published p-values for the finches and for a survey, and a test that `of_yes_no` stays valid when its chain barely moves.
+- That valid cells are accepted, that the same random numbers repeat the samples, and the number of trades in an `origin`.
