@@ -25,10 +25,15 @@ pub type Ranking {
   pub readonly origin: Origin,
 }
   claim @below + @tied + @above == @values.size
+  claim @below == @values.count(value => value < @observed and is_apart(value, @observed))
+  claim @above == @values.count(value => value > @observed and is_apart(value, @observed))
 
   // A sample only counts in the observed table's favor if it's strictly less extreme.
   claim @below <= @values.count(value => value < @observed)
   claim @above <= @values.count(value => value > @observed)
+
+// The two aren't within one part in 10^12 of whichever is nearer to 0.
+spec fn is_apart(a: F64, b: F64) -> Bool { not ((a - b).abs() < 1e-12 * min(a.abs(), b.abs())) }
 
 // The statistic was NaN for some table, so there's no saying where that table falls.
 pub data NotANumber {}
@@ -143,7 +148,10 @@ fn Ranking.new(observed: F64, take values: List<F64>, origin: Origin) -> Ranking
 
   if observed.is_nan() or values.any(value => value.is_nan()) { fail NotANumber {} }
   var below = 0, tied = 0, above = 0
-  for value in values {
+  for at, value in values {
+    invariant below == values[..at].count(each => each < observed and is_apart(each, observed))
+    invariant above == values[..at].count(each => each > observed and is_apart(each, observed))
+
     if value < observed and not is_near(value, observed) {
       below += 1
     } else if value > observed and not is_near(value, observed) {
@@ -162,13 +170,35 @@ fn is_near(a: F64, b: F64) -> Bool {
 }
 
 // The p-value for a statistic at least as high as the observed one.
-pub fn Ranking.p_high(self) -> F64 { @share_with_observed(@above + @tied) }
+pub fn Ranking.p_high(self) -> F64 {
+  claim result == F64(@values.size - @below + 1) / F64(@values.size + 1)
+
+  // It's never 0, and never less than a count with no tolerance would give.
+  claim 0.0 < result <= 1.0
+  claim result >= F64(@values.count(value => value >= @observed) + 1) / F64(@values.size + 1)
+
+  @share_with_observed(@above + @tied)
+}
 
 // The p-value for a statistic at least as low as the observed one.
-pub fn Ranking.p_low(self) -> F64 { @share_with_observed(@below + @tied) }
+pub fn Ranking.p_low(self) -> F64 {
+  claim result == F64(@values.size - @above + 1) / F64(@values.size + 1)
+
+  // It's never 0, and never less than a count with no tolerance would give.
+  claim 0.0 < result <= 1.0
+  claim result >= F64(@values.count(value => value <= @observed) + 1) / F64(@values.size + 1)
+
+  @share_with_observed(@below + @tied)
+}
 
 // Twice the smaller of the one-sided p-values, and at most 1.
-pub fn Ranking.p_two_sided(self) -> F64 { min(1.0, 2.0 * min(@p_low(), @p_high())) }
+pub fn Ranking.p_two_sided(self) -> F64 {
+  claim 0.0 < result <= 1.0
+  claim result <= 2.0 * @p_low() and result <= 2.0 * @p_high()
+  claim result == 2.0 * @p_low() or result == 2.0 * @p_high() or result == 1.0
+
+  min(1.0, 2.0 * min(@p_low(), @p_high()))
+}
 
 // The observed table is one of the possible tables, so it counts as a sample too.
 fn Ranking.share_with_observed(self, samples: Int) -> F64 {

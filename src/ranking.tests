@@ -15,6 +15,20 @@ test "a value beyond every sample doesn't get a p-value of 0" {
   expect rank(0.0, [1.0, 2.0, 3.0]).p_low() == 0.25
 }
 
+test "a low value is as remarkable as a high one, on two sides" {
+  values = List.filled_by(99, at => F64(at + 1))
+  expect rank(0.0, values).p_two_sided() == 0.02 and rank(100.0, values).p_two_sided() == 0.02
+  expect rank(2.0, values).p_two_sided() == 0.06 and rank(98.0, values).p_two_sided() == 0.06
+  expect rank(50.0, values).p_two_sided() == 1.0
+}
+
+test "turning the statistic over swaps the two sides" (observed: i8, values: List<i8>) {
+  ranking = rank(F64(observed), values.map(value => F64(value)))
+  mirror = rank(-F64(observed), values.map(value => -F64(value)))
+  expect mirror.p_low() == ranking.p_high() and mirror.p_high() == ranking.p_low()
+  expect mirror.p_two_sided() == ranking.p_two_sided()
+}
+
 test "with no samples, nothing is remarkable" {
   ranking = rank(1.0, [])
   expect ranking.p_high() == 1.0 and ranking.p_low() == 1.0 and ranking.p_two_sided() == 1.0
@@ -24,6 +38,20 @@ test "with no samples, nothing is remarkable" {
 test "values that differ only by rounding are tied, at any scale" {
   scale = each(1.0, -1.0, 1e-200, 1e200)
   expect rank((0.1 + 0.2) * scale, [0.3 * scale, 0.3000001 * scale]).tied == 1
+}
+
+test "values are tied within one part in 10^12, and no further" {
+  observed = each(1.0, -1.0, 489_300.0, 1e-290, -1e290)
+  ranking = rank(observed, [-1.01e-12, -0.99e-12, 0.99e-12, 1.01e-12].map(part => {
+    observed * (1.0 + part)
+  }))
+
+  expect (ranking.below, ranking.tied, ranking.above) == (1, 2, 1)
+}
+
+test "only 0 is tied with 0" {
+  ranking = rank(0.0, [-1e-300, -0.0, 0.0, 1e-300])
+  expect (ranking.below, ranking.tied, ranking.above) == (1, 2, 1)
 }
 
 test "an infinite statistic, such as an odds ratio, is ranked" {
