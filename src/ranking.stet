@@ -207,11 +207,13 @@ fn Ranking.share_with_observed(self, samples: Int) -> F64 {
 
 // The mean of the sampled values, or none if there are none or it isn't finite.
 pub fn Ranking.mean(self) -> F64? {
+  scale = @safe_scale()
+
   // Measuring from one of the values makes the mean exact when they're all the same.
-  base = try @values.first()
+  base = scale * try @values.first()
   var offset = 0.0
-  for value in @values { offset += (value - base) / F64(@values.size) }
-  finite(base + offset)
+  for value in @values { offset += (scale * value - base) / F64(@values.size) }
+  finite((base + offset) / scale)
 }
 
 // How many standard deviations the observed value is above the mean of the sampled ones. It's none
@@ -220,11 +222,19 @@ pub fn Ranking.effect_size(self) -> F64? {
   mean = try @mean()
   if @values.all(value => is_near(value, mean)) { return none }
 
+  scale = @safe_scale()
+
   // Unlike a sum of squares, `hypot` copes with very large and very small values.
   var distance = 0.0
-  for value in @values { distance = distance.hypot(value - mean) }
-  deviation = try finite(distance / F64(@values.size - 1).sqrt())
-  finite((@observed - mean) / deviation)
+  for value in @values { distance = distance.hypot(scale * value - scale * mean) }
+  deviation = distance / F64(@values.size - 1).sqrt()
+  finite((scale * @observed - scale * mean) / deviation)
+}
+
+// A factor that keeps the distances between the values from overflowing. It's a power of 2, so it
+// adds no rounding.
+fn Ranking.safe_scale(self) -> F64 {
+  if @values.any(value => value.abs() > 1e270) { 1.0 / F64(1 << 62) } else { 1.0 }
 }
 
 fn finite(number: F64) -> F64? {

@@ -73,6 +73,45 @@ test "the effect size is in standard deviations, at any scale" {
   expect ranking.effect_size() is some(size) and size.is_near(3.0, 1e-12)
 }
 
+test "a value below the mean has a negative effect size" {
+  expect rank(1.0, [2.0, 4.0, 6.0]).effect_size() is some(size) and size.is_near(-1.5, 1e-12)
+  expect rank(4.0, [2.0, 4.0, 6.0]).effect_size() == 0.0
+}
+
+test "the mean and the effect size match sums in whole numbers" (observed: i8, values: List<i8>) {
+  scale = each(1.0, 1e-290, 1e306)
+  ranking = rank(F64(observed) * scale, values.map(value => F64(value) * scale))
+  if values.is_empty() { return }
+  count = values.size
+  sum = values.sum(value => Int(value))
+  mean = F64(sum) / F64(count)
+  expect ranking.mean() is some(found) and (found / scale).is_near(mean, 1e-10)
+
+  spread = count * values.sum(value => Int(value).pow(2)) - sum * sum
+  if spread == 0 {
+    expect ranking.effect_size() is none
+  } else {
+    size = (F64(observed) - mean) / (F64(spread) / F64(count * (count - 1))).sqrt()
+    expect ranking.effect_size() is some(found) and found.is_near(size, 1e-9)
+  }
+}
+
+// A statistic may give the largest float in place of an infinity.
+test "the largest finite values have a mean and an effect size" {
+  most = F64.max_value()
+  expect rank(0.0, [-most, most]).mean() == 0.0
+  expect rank(0.0, [most; 7]).mean() == most
+  expect rank(0.0, [66e306, -114e306]).mean() is some(mean) and mean.is_near(-24e306, 1e294)
+
+  ranking = rank(-most, List.filled(50, 0.0) + [most / 2.0] + List.filled(50, most))
+  expect ranking.effect_size() is some(size) and size.is_near(-3.0, 1e-12)
+}
+
+test "an infinite observed value has no effect size, though the samples have a mean" {
+  ranking = rank(each(F64.infinity(), -F64.infinity()), [1.0, 3.0])
+  expect ranking.mean() == 2.0 and ranking.effect_size() is none
+}
+
 test "samples that don't vary give no effect size" {
   expect rank(0.7, [0.1; 999]).effect_size() is none
   expect rank(0.3, [0.3, 0.1 + 0.2, 0.3]).effect_size() is none
