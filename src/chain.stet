@@ -1,7 +1,10 @@
 // A chain of trades, which wanders over the yes-or-no tables that share one set of totals. It can
 // reach them all, and in the long run it visits each equally often.
 
+part proofs/chain
+
 import random { Rng }
+import ./cells { column_sum, has_totals, is_yes_or_no }
 import ./sample { Sample }
 import ./totals { Totals }
 import ./yes_no { YesNoTable }
@@ -21,14 +24,44 @@ pub type Chain {
   warm_up_left: Int,
   free_rows: List<Int>,
 }
+  // Each row that can trade is listed once, and the chain only stands still if no pair can trade.
+  claim @free_rows == rows_that_can_trade(@table.totals)
+  claim if @free_rows.size >= 2 {
+    @spacing >= 1 and @warm_up_left >= 0
+  } else {
+    @spacing == 0 and @warm_up_left == 0
+  }
+
+// A row can trade unless it has only the full columns, or every column that isn't empty.
+pub spec fn can_trade(totals: Totals, row: Int) -> Bool {
+  0 <= row < totals.rows.size
+    and totals.rows[row] > totals.columns.count(total => total == totals.rows.size)
+    and totals.rows[row] < totals.columns.count(total => total > 0)
+}
+
+pub spec fn rows_that_can_trade(totals: Totals) -> [Int] {
+  range_list(0, totals.rows.size).filter(row => can_trade(totals, row))
+}
 
 // Starts a chain at this table. Before its first sample, it makes `warm_up` extra trades to forget
 // where it began. The defaults grow with the table, and are a rule of thumb.
 pub fn Chain.new(take start: YesNoTable, spacing: Spacing? = none, warm_up: Size? = none) -> Chain {
   claim result.table == old start
+  claim if result.spacing > 0 and spacing is some(given) { result.spacing == given }
+  claim if result.spacing > 0 and warm_up is some(given) { result.warm_up_left == given }
 
   freedoms = row_freedoms(start.totals)
   free_rows = List.filled_by(freedoms.size, row => row).filter(row => freedoms[row] > 0)
+  proof {
+    prove List.filled_by(freedoms.size, row => row) == range_list(0, start.totals.rows.size)
+    filter_same(
+      range_list(0, freedoms.size),
+      row => (freedoms.get(row) else 0) > 0,
+      row => can_trade(start.totals, row),
+    )
+  }
+
+  prove free_rows == rows_that_can_trade(start.totals)
 
   // With nobody to trade with, there's only one table.
   if free_rows.size < 2 {
@@ -47,6 +80,9 @@ pub fn Chain.new(take start: YesNoTable, spacing: Spacing? = none, warm_up: Size
 // For each row, the most entries that it could ever trade. Full and empty columns take no part.
 // This depends on the totals alone, so leaving out the rows with no freedom favors no table.
 fn row_freedoms(totals: Totals) -> List<Int> {
+  claim result.size == totals.rows.size
+  claim every row, freedom in result { (freedom > 0) == can_trade(totals, row) }
+
   full = totals.columns.count(total => total == totals.rows.size)
   occupied = totals.columns.count(total => total > 0)
   totals.rows.map(total => min(total - full, occupied - total))
@@ -62,7 +98,7 @@ fn default_spacing(freedoms: [Int]) -> Int {
 // Makes the next run of trades, and returns a copy of the table that they lead to.
 pub fn Chain.next(edit self, edit rng: Rng) -> Sample<YesNoTable> {
   claim result.table.totals == old @table.totals and @table == result.table
-  claim result.origin is :chain(_)
+  claim result.origin is :chain(trades) and trades == YesNoTable.trade.calls.size
 
   trades = @advance(edit rng)
   Sample.new(@table, :chain(trades))
@@ -71,6 +107,8 @@ pub fn Chain.next(edit self, edit rng: Rng) -> Sample<YesNoTable> {
 // Moves on to the next sample, and returns how many trades that took.
 internal fn Chain.advance(edit self, edit rng: Rng) -> Int {
   claim @table.totals == old @table.totals
+  claim result == YesNoTable.trade.calls.size
+  claim result == old @warm_up_left + @spacing and @warm_up_left == 0 and @spacing == old @spacing
 
   trades = replace(edit @warm_up_left, 0) + @spacing
 
@@ -84,4 +122,40 @@ internal fn Chain.advance(edit self, edit rng: Rng) -> Int {
   }
 
   trades
+}
+
+// Leaving a row out of the trades loses no table, since every table has that row the same.
+pub proof fn idle_row_never_differs(
+  one: [List<Int>],
+  other: [List<Int>],
+  totals: Totals,
+  row: Int,
+) {
+  require has_totals(one, totals.rows, totals.columns), is_yes_or_no(one)
+  require has_totals(other, totals.rows, totals.columns), is_yes_or_no(other)
+  require 0 <= row < totals.rows.size, not can_trade(totals, row)
+  claim one[row] == other[row]
+
+  idle_row_is_forced(one, totals, row)
+  idle_row_is_forced(other, totals, row)
+}
+
+// A chain only stands still on the one table that has its totals.
+pub proof fn idle_table_is_unique(one: [List<Int>], other: [List<Int>], totals: Totals) {
+  require has_totals(one, totals.rows, totals.columns), is_yes_or_no(one)
+  require has_totals(other, totals.rows, totals.columns), is_yes_or_no(other)
+  require rows_that_can_trade(totals).size < 2
+  claim one == other
+
+  prove every row in 0..one.size { can_trade(totals, row) or one[row] == other[row] } by {
+    if not can_trade(totals, row) { idle_row_never_differs(one, other, totals, row) }
+  }
+
+  if rows_that_can_trade(totals).first() is some(free) {
+    prove every row in 0..one.size { row == free or not can_trade(totals, row) }
+    prove other == one.with_item_at(free, other[free])
+    prove every column in 0..totals.columns.size { one[free][column] == other[free][column] } by {
+      sum_with(one, free, other[free], row => row.get(column) else 0)
+    }
+  }
 }

@@ -1,5 +1,5 @@
 import random
-import ./helpers { fits, random_cells, tables_with }
+import ./helpers { diagonal, fits, random_cells, splits_of, tables_with }
 
 test "a chain visits every table equally often" {
   totals = each(
@@ -55,6 +55,58 @@ test "a sample says how many trades led to it" {
   expect "{chain.next(edit rng).origin}" == "from a chain, 7 trades apart"
 }
 
+test "one trade picks each pair of rows equally often" {
+  start = Chain.new(YesNoTable.new(diagonal(6)), spacing: 1, warm_up: 0)
+  var rng = random.new(19), seen = Map<List<Int>, Int>()
+  for _ in 0..20_000 {
+    var chain = copy start
+    found = chain.next(edit rng).table
+    seen.increment(List.filled_by(6, row => row).filter(row => not found.has(row, row)))
+  }
+
+  // Half of the deals give each row its own column back.
+  expect seen.size == 16 and seen.keys().all(moved => moved.size is 0 | 2)
+  expect fits(
+    seen.values(),
+    seen.keys().map(moved => if moved.is_empty() { 0.5 } else { 0.5 / 15.0 }),
+  )
+}
+
+test "a sample is as many single trades on as its origin says" {
+  spacing: Spacing? = each(none, 1, 7, 1000)
+  warm_up: Size? = each(none, 0, 5)
+  start = YesNoTable.new(diagonal(30))
+  var chain = Chain.new(start, spacing, warm_up), rng = random.new(20)
+  var stepper = Chain.new(start, spacing: 1, warm_up: 0), twin_rng = random.new(20)
+
+  // The default spacing is 5 trades a row, and the default warm-up is 20 times that.
+  apart = spacing else 150
+  for trades in [(warm_up else 3000) + apart, apart, apart] {
+    sample = chain.next(edit rng)
+    for _ in 0..trades { _ = stepper.advance(edit twin_rng) }
+
+    expect sample.origin == :chain(trades) and sample.table == stepper.table
+  }
+}
+
+test "every row that differs between two small tables takes part in trades" {
+  (height, width) = each((3, 3), (4, 3), (3, 4))
+  for total in 0..=height * width {
+    for rows in splits_of(total, height, most: width) {
+      for columns in splits_of(total, width, most: height) {
+        possible = tables_with(rows, columns, largest_cell: 1)
+        first = possible.first() else continue
+        chain = Chain.new(YesNoTable.new(first))
+        for row, cells in first {
+          if possible.any(other => other[row] != cells) {
+            expect chain.free_rows.has(row) and chain.spacing > 0
+          }
+        }
+      }
+    }
+  }
+}
+
 test "a table whose rows can't trade is its own only sample" {
   only =
     each(YesNoTable.new([]), YesNoTable.new([[1, 0]]), YesNoTable.new([[1, 1], [1, 0], [0, 0]]))
@@ -70,7 +122,17 @@ test "no trades are wasted on species that only live where all the others do" {
   expect chain.free_rows == [500, 501] and chain.spacing == 10
 }
 
+test "no trades are wasted on species that live on every island that isn't empty" {
+  chain = Chain.new(YesNoTable.new([[1, 1, 0], [1, 0, 0], [1, 1, 0], [0, 1, 0]]))
+  expect chain.free_rows == [1, 3] and chain.spacing == 10
+}
+
 test "the default spacing grows when one row dwarfs the rest" {
   expect default_spacing([4, 5, 6]) == 15
   expect default_spacing([101] + List.filled(99, 1)) == 5100
+
+  // The first row can trade 20 entries and each other row 1, so it's 10.5 times as free as the
+  // average.
+  dwarfed = [List.filled(20, 1) + List.filled(20, 0)] + diagonal(40)[20..]
+  expect Chain.new(YesNoTable.new(dwarfed)).spacing == 21 * 11
 }

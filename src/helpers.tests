@@ -75,3 +75,8 @@ pub fn random_cells(height: Size, width: Size, edit rng: Rng) -> List<List<Int>>
     richness.map(chance => Int(rng.chance(chance * commonness)))
   })
 }
+
+// Makes square cells in which each row has a column to itself.
+pub fn diagonal(size: Size) -> List<List<Int>> {
+  List.filled_by(size, row => List.filled_by(size, column => Int(row == column)))
+}
