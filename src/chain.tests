@@ -1,5 +1,5 @@
 import random
-import ./helpers { diagonal, fits, random_cells, splits_of, tables_with }
+import ./helpers { diagonal, fits, ln_factorials, random_cells, splits_of, tables_with }
 
 test "a chain visits every table equally often" {
   totals = each(
@@ -16,6 +16,82 @@ test "a chain visits every table equally often" {
   for _ in 0..10_000 { seen.increment(chain.next(edit rng).table.cells()) }
   expect seen.size == possible.size and seen.values().all(times => times > 0)
   expect fits(seen.values(), possible.map(_ => 1.0 / F64(possible.size)))
+}
+
+// A table of 600 species on three islands. The even species live on one island, and the odd on two.
+const species = 600
+const half = species / 2
+const islands: List<Int> = [200, 300, 400]
+
+// For each island, the chance of each number of even species, if all tables are equally likely.
+// The tables are too many to list, so this counts the ways to choose each even species's island,
+// and the island that each odd one lacks.
+fn chances_of_even_species() -> List<List<F64>> {
+  var ways = List.filled(3, List.filled(half + 1, 0.0)), all_ways = 0.0
+  for present in splits_of(half, 3, most: half) {
+    absent = List.filled_by(3, island => present[island] + half - islands[island])
+    if absent.any(count => count < 0) { continue }
+    ln_ways = 2.0 * ln_factorials([half]) - ln_factorials(present) - ln_factorials(absent)
+    for island, count in present { ways[island][count] += ln_ways.exp() }
+    all_ways += ln_ways.exp()
+  }
+
+  ways.map(row => row.map(count => count / all_ways))
+}
+
+test "a chain is fair on a table of 600 rows, or of 600 columns" {
+  set_time_limit(120s)
+  is_tall = each(true, false)
+  ranges = List.filled_by(species, at => 1 + at % 2)
+  totals = if is_tall { Totals.new(ranges, islands) } else { Totals.new(islands, ranges) }
+  samples = 1000
+  var chain = Chain.new(YesNoTable.with_totals(totals)), rng = random.new(21)
+  var evens_seen = List.filled(3, List.filled(half + 1, 0))
+  var times_present = List.filled(3, List.filled(species, 0))
+  for _ in 0..samples {
+    found = chain.next(edit rng).table
+    for island in 0..3 {
+      var evens = 0
+      for at in 0..species {
+        is_present = if is_tall { found.has(at, island) } else { found.has(island, at) }
+        times_present[island][at] += Int(is_present)
+        evens += Int(is_present and at % 2 == 0)
+      }
+
+      evens_seen[island][evens] += 1
+    }
+  }
+
+  for island, chances in chances_of_even_species() {
+    expect fits(evens_seen[island], chances)
+
+    // Species with the same total are alike, wherever they come in the table.
+    var mean_evens = 0.0
+    for count, chance in chances { mean_evens += F64(count) * chance }
+    for at, times in times_present[island] {
+      chance =
+        (if at % 2 == 0 { mean_evens } else { F64(islands[island]) - mean_evens }) / F64(half)
+      expect fits([times, samples - times], [chance, 1.0 - chance])
+    }
+  }
+}
+
+test "no row or column stays put, whatever the table's size" {
+  size = each(64, 66, 130, 5000)
+  is_tall = each(true, false)
+  (many, two) = (List.filled(size, 1), [size / 2, size / 2])
+  start =
+    YesNoTable.with_totals(if is_tall { Totals.new(many, two) } else { Totals.new(two, many) })
+  var chain = Chain.new(start, warm_up: 0), rng = random.new(22), moved = Set<Int>()
+  for _ in 0..35 {
+    found = chain.next(edit rng).table
+    for at in 0..size {
+      (row, column) = if is_tall { (at, 0) } else { (0, at) }
+      if found.has(row, column) != start.has(row, column) { moved.add(at) }
+    }
+  }
+
+  expect moved.size == size
 }
 
 test "the first sample has forgotten the table that the chain began with" {

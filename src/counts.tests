@@ -1,5 +1,5 @@
 import random
-import ./helpers { fits, tables_with }
+import ./helpers { fits, ln_factorials, tables_with }
 
 test "a table knows its totals" {
   counts = CountTable.new([[1, 0, 5], [2, 0, 7]])
@@ -25,12 +25,6 @@ test "the cells may add up to any Int, but no more" {
   expect CountTable.new([[most, 0], [0, 1]]) fails :too_large
 }
 
-fn ln_factorials(numbers: [Int]) -> F64 {
-  var sum = 0.0
-  for number in numbers { sum += F64(number + 1).ln_gamma() }
-  sum
-}
-
 // Fisher's formula, for the chance that shuffling the labels gives these cells.
 fn chance_of(cells: [List<Int>], totals: Totals) -> F64 {
   ways = ln_factorials(totals.rows) + ln_factorials(totals.columns)
@@ -51,6 +45,34 @@ test "each table is drawn as often as Fisher's formula says" {
 
   expect seen.size == possible.size
   expect fits(seen.values(), possible.map(cells => chance_of(cells, totals)))
+}
+
+test "the cells of a large table have the mean and the spread that shuffling gives" {
+  set_time_limit(120s)
+  (height, width) = each((100, 100), (700, 6), (6, 700))
+  totals = CountTable.new(
+    List.filled_by(height, row => List.filled_by(width, column => (1 + row % 3) * (1 + column % 5)))
+  ).totals
+  draws = 100
+  var rng = random.new(23), seen = List.filled(height * width, 0), mean_chi_square = 0.0
+  for _ in 0..draws {
+    drawn = CountTable.draw(totals, edit rng).table
+    for at, cell in drawn.cells.flat_map(row => row) { seen[at] += cell }
+    mean_chi_square += drawn.chi_square() / F64(draws)
+  }
+
+  items = F64(totals.grand_total)
+  expect fits(
+    seen,
+    totals.rows.flat_map(row => totals.columns.map(column => F64(row * column) / (items * items))),
+  )
+
+  // This mean is exact, and the margin is five standard errors.
+  freedom = F64((height - 1) * (width - 1))
+  expect mean_chi_square.is_near(
+    freedom * items / (items - 1.0),
+    5.0 * (2.0 * freedom / F64(draws)).sqrt(),
+  )
 }
 
 test "a draw keeps the totals, and says that it's independent" (

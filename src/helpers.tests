@@ -80,3 +80,10 @@ pub fn random_cells(height: Size, width: Size, edit rng: Rng) -> List<List<Int>>
 pub fn diagonal(size: Size) -> List<List<Int>> {
   List.filled_by(size, row => List.filled_by(size, column => Int(row == column)))
 }
+
+// The logarithm of the product of these numbers' factorials.
+pub fn ln_factorials(numbers: [Int]) -> F64 {
+  var sum = 0.0
+  for number in numbers { sum += F64(number + 1).ln_gamma() }
+  sum
+}

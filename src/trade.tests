@@ -30,3 +30,17 @@ test "every deal is equally likely, across words" {
   // The first row gets three of the seven pooled columns.
   expect seen.size == 35 and fits(seen.values(), [1.0 / 35.0; 35])
 }
+
+test "each column of a large pool is as likely as any other to go to the first row" {
+  width = each(40, 400)
+  cells = List.filled_by(width, column => Int(column % 4 == 0))
+  start = (pack(cells), pack(cells.map(cell => 1 - cell)))
+  var rng = random.new(24), seen = List.filled(width, 0)
+  for _ in 0..2_000_000 / width {
+    var first = copy start.0, second = copy start.1
+    trade_rows(edit first, edit second, edit rng)
+    for column, cell in unpack(first, width) { seen[column] += cell }
+  }
+
+  expect fits(seen, List.filled(width, 1.0 / F64(width)))
+}
