@@ -21,7 +21,7 @@ const warm_up_spacings = 20
 pub type Chain {
   pub readonly table: YesNoTable,  // This is where the chain has got to.
   pub readonly spacing: Int,
-  warm_up_left: Int,
+  internal readonly warm_up_left: Int,
   free_rows: List<Int>,
 }
   // Each row that can trade is listed once, and the chain only stands still if no pair can trade.

@@ -1,7 +1,7 @@
 // Where an observed statistic falls among the same statistic of random tables.
 
 import random { Rng }
-import ./chain { Chain, Spacing }
+import ./chain { Chain, Spacing, rows_that_can_trade }
 import ./counts { CountTable }
 import ./sample { Origin }
 import ./shortfall { Shortfall }
@@ -92,6 +92,13 @@ pub fn Ranking.of_yes_no<E>(
   spacing: Spacing? = none,
 ) -> Ranking fails E | NotANumber {
   claim if succeeds { result.values.size == samples and result.origin is :chain(_) }
+  claim if succeeds and result.origin is :chain(apart) {
+    keeps_spacing(observed.totals, spacing, apart)
+  }
+
+  claim if succeeds and result.origin is :chain(apart) {
+    YesNoTable.trade.calls.size == samples * apart
+  } except [statistic]
 
   value = statistic(observed)
 
@@ -116,9 +123,23 @@ pub fn Ranking.of_yes_no_totals<E>(
   warm_up: Size? = none,
 ) -> Ranking fails E | Shortfall | NotANumber {
   claim if succeeds { result.values.size == samples and result.origin is :chain(_) }
+  claim if succeeds and result.origin is :chain(apart) { keeps_spacing(totals, spacing, apart) }
+  claim if succeeds
+      and result.origin is :chain(apart)
+      and apart > 0
+      and samples > 0
+      and warm_up is some(extra) {
+    YesNoTable.trade.calls.size == extra + samples * apart
+  } except [statistic]
 
   start = Chain.new(YesNoTable.with_totals(totals), spacing, warm_up)
   Ranking.new(observed, values_along(start, statistic, edit rng, samples), :chain(start.spacing))
+}
+
+// Samples are as far apart as the caller asked, unless these totals leave nothing to trade.
+pub spec fn keeps_spacing(totals: Totals, spacing: Spacing?, apart: Int) -> Bool {
+  if rows_that_can_trade(totals).size < 2 { return apart == 0 }
+  if spacing is some(given) { apart == given } else { apart >= 1 }
 }
 
 fn values_along<E>(
@@ -128,9 +149,18 @@ fn values_along<E>(
   samples: Size,
 ) -> List<F64> fails E {
   claim if succeeds { result.size == samples }
+  claim if succeeds {
+    YesNoTable.trade.calls.size
+      == if samples == 0 { 0 } else { start.warm_up_left + samples * start.spacing }
+  } except [statistic]
 
   var chain = copy start, values = List<F64>()
-  for _ in 0..samples {
+  for taken in 0..samples {
+    invariant chain.spacing == start.spacing
+      and chain.warm_up_left == if taken == 0 { start.warm_up_left } else { 0 }
+    invariant YesNoTable.trade.calls.size + chain.warm_up_left
+      == start.warm_up_left + taken * start.spacing
+
     _ = chain.advance(edit rng)
     values.push(statistic(chain.table))
   }

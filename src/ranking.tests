@@ -1,5 +1,5 @@
 import random
-import ./helpers { fits, tables_with }
+import ./helpers { diagonal, fits, tables_with }
 
 fn rank(observed: F64, values: [F64]) -> Ranking { Ranking.new(observed, values, :independent) }
 
@@ -164,14 +164,91 @@ test "a yes-or-no table gets the p-value that listing every table gives" {
 test "a random table takes each rank equally often, even if the chain barely moves" {
   totals = Totals.new([3, 3, 2, 2], [2, 2, 2, 2, 2])
   possible = tables_with(totals.rows, totals.columns, largest_cell: 1)
-  var rng = random.new(15), seen = List.filled(10, 0)
+  samples = each(9, 2)
+  var rng = random.new(15), seen = List.filled(samples + 1, 0)
   for _ in 0..20_000 {
     observed = YesNoTable.new(possible[rng.below(possible.size)])
-    ranking = Ranking.of_yes_no(observed, table_number, edit rng, samples: 9, spacing: 1)
+    ranking = Ranking.of_yes_no(observed, table_number, edit rng, samples, spacing: 1)
     seen[ranking.below + rng.below(ranking.tied + 1)] += 1
   }
 
-  expect fits(seen, [0.1; 10])
+  expect fits(seen, seen.map(_ => 1.0 / F64(seen.size)))
+}
+
+// Tells apart the tables that have one yes in each row.
+fn places_of_yeses(found: YesNoTable) -> F64 {
+  var number = 0.0
+  for row in found.cells() { number = F64(row.size) * number + F64(row.find(1) else 0) }
+  number
+}
+
+fn next_values(take chain: Chain, samples: Int, edit rng: Rng) -> List<F64> {
+  List.filled_by(samples, _ => places_of_yeses(chain.next(edit rng).table))
+}
+
+test "a table is ranked among the samples before and after it, at the spacing given" (seed: Int) {
+  spacing: Spacing? = each(none, 1, 7)
+  observed = YesNoTable.new(diagonal(10))
+  var rng = random.new(seed), twin = random.new(seed)
+  ranking = Ranking.of_yes_no(observed, places_of_yeses, edit rng, samples: 6, spacing)
+  expect ranking.origin == :chain(spacing else 50) and ranking.observed == 123_456_789.0
+
+  start = Chain.new(observed, spacing, warm_up: 0)
+  earlier = next_values(start, twin.below(7), edit twin)
+  later = next_values(start, 6 - earlier.size, edit twin)
+  expect ranking.values == earlier.reversed() + later
+}
+
+test "totals are ranked among a chain's samples, at the spacing and the warm-up given" {
+  spacing: Spacing? = each(none, 1, 7)
+  warm_up: Size? = each(none, 0, 33)
+  totals = YesNoTable.new(diagonal(10)).totals
+  var rng = random.new(25), twin = random.new(25)
+  ranking = Ranking.of_yes_no_totals(totals, 5.0, places_of_yeses, edit rng, 6, spacing, warm_up)
+  expect ranking.origin == :chain(spacing else 50) and ranking.observed == 5.0
+
+  chain = Chain.new(YesNoTable.with_totals(totals), spacing, warm_up)
+  expect ranking.values == next_values(chain, 6, edit twin)
+}
+
+test "a ranking from totals has forgotten the table that was built for it" {
+  totals = Totals.new([3, 2, 2, 1], [2, 2, 1, 3])
+  possible =
+    tables_with(totals.rows, totals.columns, largest_cell: 1).map(cells => as_number(cells))
+  var rng = random.new(26), seen = List.filled(possible.size, 0)
+  for _ in 0..2000 {
+    ranking = Ranking.of_yes_no_totals(totals, 0.0, table_number, edit rng, samples: 1, spacing: 1)
+    seen[possible.find(ranking.values[0]) else panic("no table has this number")] += 1
+  }
+
+  expect fits(seen, possible.map(_ => 1.0 / F64(possible.size)))
+}
+
+test "the only table with its totals isn't remarkable" {
+  only = YesNoTable.new([[1, 1], [1, 0]])
+  var rng = random.new(27)
+  for ranking in [
+    Ranking.of_yes_no(only, table_number, edit rng, samples: 9, spacing: 5),
+    Ranking.of_yes_no_totals(only.totals, table_number(only), table_number, edit rng, 9, 5, 5),
+  ] {
+    expect ranking.tied == 9 and ranking.p_two_sided() == 1.0 and ranking.origin == :chain(0)
+  }
+}
+
+test "two species that avoid each other get the low p-value and effect size that a listing gives" {
+  observed =
+    YesNoTable.new([[1, 1, 1, 0, 0, 0], [0, 0, 0, 1, 1, 1], [1, 1, 0, 1, 0, 0], [0, 0, 1, 0, 1, 1]])
+
+  possible = tables_with(observed.totals.rows, observed.totals.columns, largest_cell: 1)
+  shared = possible.map(cells => List.filled_by(6, at => cells[0][at] * cells[1][at]).sum())
+  tables = F64(possible.size)
+  mean = F64(shared.sum()) / tables
+  deviation = (F64(shared.sum(count => count * count)) / tables - mean * mean).sqrt()
+
+  var rng = random.new(28)
+  ranking = Ranking.of_yes_no(observed, found => F64(found.shared(0, 1)), edit rng, samples: 40_000)
+  expect ranking.p_two_sided().is_near(2.0 * F64(shared.count(count => count == 0)) / tables, 0.02)
+  expect ranking.effect_size() is some(size) and size.is_near(-mean / deviation, 0.05)
 }
 
 test "impossible totals can't be ranked" {
