@@ -55,6 +55,8 @@ pub fn Ranking.of_counts<E>(
     result.values.size == samples and result.origin == :independent
   }
 
+  claim before CountTable.draw(drawn, _) { drawn == observed.totals } except [statistic]
+
   Ranking.of_count_totals(observed.totals, statistic(observed), statistic, edit rng, samples)
 }
 
@@ -69,6 +71,8 @@ pub fn Ranking.of_count_totals<E>(
   claim if succeeds {
     result.values.size == samples and result.origin == :independent
   }
+
+  claim before CountTable.draw(drawn, _) { drawn == totals } except [statistic]
 
   var values = List<F64>()
   for _ in 0..samples {
@@ -99,6 +103,8 @@ pub fn Ranking.of_yes_no<E>(
   claim if succeeds and result.origin is :chain(apart) {
     YesNoTable.trade.calls.size == samples * apart
   } except [statistic]
+
+  claim before Chain.advance(chain, _) { chain.table.totals == observed.totals } except [statistic]
 
   value = statistic(observed)
 
@@ -131,6 +137,8 @@ pub fn Ranking.of_yes_no_totals<E>(
       and warm_up is some(extra) {
     YesNoTable.trade.calls.size == extra + samples * apart
   } except [statistic]
+
+  claim before Chain.advance(chain, _) { chain.table.totals == totals } except [statistic]
 
   start = Chain.new(YesNoTable.with_totals(totals), spacing, warm_up)
   Ranking.new(observed, values_along(start, statistic, edit rng, samples), :chain(start.spacing))

@@ -1,5 +1,5 @@
 import random
-import ./helpers { diagonal, fits, tables_with }
+import ./helpers { diagonal, fits, random_cells, tables_with }
 
 fn rank(observed: F64, values: [F64]) -> Ranking { Ranking.new(observed, values, :independent) }
 
@@ -249,6 +249,25 @@ test "two species that avoid each other get the low p-value and effect size that
   ranking = Ranking.of_yes_no(observed, found => F64(found.shared(0, 1)), edit rng, samples: 40_000)
   expect ranking.p_two_sided().is_near(2.0 * F64(shared.count(count => count == 0)) / tables, 0.02)
   expect ranking.effect_size() is some(size) and size.is_near(-mean / deviation, 0.05)
+}
+
+// A statistic that adds the cells up afresh, and is 1 if they have these totals.
+fn matches(cells: [List<Int>], totals: Totals) -> F64 {
+  if CountTable.new(cells).totals == totals { 1.0 } else { 0.0 }
+}
+
+test "a statistic only sees tables with the totals given" (height: u8, width: u8, seed: Int) {
+  var rng = random.new(seed)
+  cells = random_cells(height % 20, width, edit rng)
+  totals = CountTable.new(cells).totals
+  for ranking in [
+    Ranking.of_counts(CountTable.new(cells), drawn => matches(drawn.cells, totals), edit rng, 3),
+    Ranking.of_count_totals(totals, 1.0, drawn => matches(drawn.cells, totals), edit rng, 3),
+    Ranking.of_yes_no(YesNoTable.new(cells), found => matches(found.cells(), totals), edit rng, 3),
+    Ranking.of_yes_no_totals(totals, 1.0, found => matches(found.cells(), totals), edit rng, 3),
+  ] {
+    expect ranking.observed == 1.0 and ranking.values == [1.0, 1.0, 1.0]
+  }
 }
 
 test "impossible totals can't be ranked" {
