@@ -39,14 +39,23 @@ pub spec fn is_yes_or_no(cells: [List<Int>]) -> Bool {
   }
 }
 
+// The rows are equally long, no cell is negative, and the grand total fits in an Int.
+pub spec fn is_table(cells: [List<Int>]) -> Bool {
+  (every row in cells { row.size == cells[0].size and none_negative(row) })
+    and cells.sum(row => row.sum()) <= Int.max_value()
+}
+
 // Adds up the rows and the columns.
 internal fn totals_of(cells: [List<Int>]) -> Totals fails TableError {
+  claim succeeds == is_table(cells)
   claim if succeeds { has_totals(cells, result.rows, result.columns) }
 
   width = cells.first()?.size else 0
   var rows = List<Int>(), columns = List.filled(width, 0)
   for at, row in cells {
     invariant columns.size == width and has_totals(cells[..at], rows, columns)
+    invariant none_negative(columns) and none_negative(rows)
+    invariant rows.sum() == cells[..at].sum(each => each.sum()) and columns.sum() == rows.sum()
 
     if row.size != width { fail :uneven_row(at) }
     if row.find_where(cell => cell < 0) is some(column) { fail :negative_cell(at, column) }
@@ -62,6 +71,9 @@ internal fn totals_of(cells: [List<Int>]) -> Totals fails TableError {
 // Adds each cell to its column's total, and returns the row's. Returns none if a total overflows.
 fn add_row(edit columns: [Int], row: [Int]) -> Int? {
   require columns.size == row.size
+  proved require none_negative(columns) and none_negative(row)
+  claim if result is none { (old columns).sum() + row.sum() > Int.max_value() }
+  claim if result is some(sum) { columns.sum() == (old columns).sum() + sum }
   claim if result is some(sum) {
     sum == row.sum()
       and every column, cell in row { columns[column] == (old columns)[column] + cell }

@@ -2,7 +2,7 @@
 
 import math { ExactSum }
 import random { Rng }
-import ./cells { TableError, column_sum, has_totals, totals_of }
+import ./cells { TableError, column_sum, has_totals, is_table, totals_of }
 import ./sample { Sample }
 import ./totals { Totals, none_negative }
 import ./urn { Urn }
@@ -15,6 +15,7 @@ pub CountTable is Equal
 
 // Makes a table from its rows.
 pub fn CountTable.new(cells: [List<Int>]) -> CountTable fails TableError {
+  claim succeeds == is_table(cells)
   claim if succeeds { result.cells == cells }
 
   CountTable { cells, totals: totals_of(cells) }

@@ -15,10 +15,13 @@ test "totals that no table can meet are refused, with the reason" {
   expect Totals.new([1, 2], [4]) fails :sums_differ(3, 4)
   expect "{TotalsError.sums_differ(3, 4)}"
     == "the row totals add up to 3, but the column totals to 4"
+  expect "{TotalsError.negative_row(1)}" == "row 1 has a negative total"
+  expect "{TotalsError.negative_column(0)}" == "column 0 has a negative total"
 }
 
 test "the grand total may be any Int" {
   most = Int.max_value()
   expect Totals.new([most - 1, 1], [most]).grand_total == most
   expect Totals.new([most, 1], [1, most]) fails :too_large
+  expect Totals.new([most], [1, most]) fails :too_large
 }

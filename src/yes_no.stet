@@ -2,7 +2,7 @@
 
 import random { Rng }
 import ./bit_row { has_width, is_yes, yes_count }
-import ./cells { TableError, column_sum, has_totals, is_yes_or_no, totals_of }
+import ./cells { TableError, column_sum, has_totals, is_table, is_yes_or_no, totals_of }
 import ./first_table { fill_greedily }
 import ./shortfall { Shortfall, find_shortfall, is_genuine }
 import ./totals { Totals }
@@ -27,6 +27,7 @@ spec fn column_count(rows: [List<u64>], column: Int) -> Int {
 
 // Makes a table from its rows, with 1 for yes and 0 for no.
 pub fn YesNoTable.new(cells: [List<Int>]) -> YesNoTable fails TableError {
+  claim succeeds == (is_table(cells) and is_yes_or_no(cells))
   claim if succeeds { has_totals(cells, result.totals.rows, result.totals.columns) }
   claim if succeeds { result.cells() == cells }
 
