@@ -3,6 +3,8 @@
 // A column can give a group of rows no more yeses than its total, and no more than one for each
 // row. By the Gale-Ryser theorem, a table exists unless some group needs more than that allows.
 
+part proofs/shortfall
+
 import ./cells { column_sum, has_totals, is_yes_or_no }
 import ./totals { Totals }
 
@@ -33,14 +35,38 @@ pub spec fn ascends_below(rows: [Int], end: Int) -> Bool {
   every at, row in rows { 0 <= row < end and (at == 0 or rows[at - 1] < row) }
 }
 
+// No group of rows falls more than `gap` short, and none with fewer than `size` rows falls that
+// far.
+pub spec fn is_worst(totals: Totals, gap: Int, size: Int) -> Bool {
+  every group: List<Int> {
+    if ascends_below(group, totals.rows.size) {
+      gap_of(totals, group) <= if group.size < size { gap - 1 } else { gap }
+    }
+  }
+}
+
+// How many more yeses these rows need than the columns can give them.
+pub spec fn gap_of(totals: Totals, group: [Int]) -> Int {
+  group.sum(row => totals.rows.get(row) else 0) - supply(totals.columns, group.size)
+}
+
+pub spec fn supply(columns: [Int], size: Int) -> Int { columns.sum(total => min(total, size)) }
+
 // Returns the smallest of the groups that fall furthest short, or none if no group falls short.
 internal fn find_shortfall(totals: Totals) -> Shortfall? {
   claim if result is some(shortfall) { is_genuine(shortfall, totals) }
+  claim if result is some(found) {
+    is_worst(totals, found.needed - found.available, found.rows.size)
+  } else {
+    is_worst(totals, 0, 0)
+  }
 
   cutoff = try worst_cutoff(totals)
   var rows = List<Int>(), needed = 0
   for row, total in totals.rows {
     invariant ascends_below(rows, row) and needed == rows.sum(each => totals.rows.get(each) else 0)
+    invariant rows.size == count_from(totals.rows[..row], cutoff)
+    invariant needed == sum_from(totals.rows[..row], cutoff)
 
     if total >= cutoff {
       rows.push(row)
@@ -49,7 +75,9 @@ internal fn find_shortfall(totals: Totals) -> Shortfall? {
   }
 
   available = totals.columns.sum(total => min(total, rows.size))
-  if needed <= available { panic("the rows that fall furthest short don't fall short") }
+
+  // A group with no rows doesn't fall short, and this one is worse.
+  prove gap_of(totals, []) == 0 and needed > available
   Shortfall { rows, needed, available }
 }
 
@@ -57,14 +85,45 @@ internal fn find_shortfall(totals: Totals) -> Shortfall? {
 // total in the worst group of all. That group never splits rows with equal totals: if one of them
 // deepens the shortfall, the next does too.
 fn worst_cutoff(totals: Totals) -> Int? {
+  claim if result is some(least) { count_from(totals.rows, least) > 0 }
+  claim if result is some(least) {
+    is_worst(
+      totals,
+      sum_from(totals.rows, least) - supply(totals.columns, count_from(totals.rows, least)),
+      count_from(totals.rows, least),
+    )
+  } else {
+    is_worst(totals, 0, 0)
+  }
+
   rows = totals.rows.sorted_by(total => -total)
   columns = totals.columns.sorted()
   var cutoff: Int? = none, shortfall = 0, worst = 0
+  spec var worst_size = 0
   for earlier_rows, total in rows {
+    invariant shortfall == top_gap(rows, columns, earlier_rows)
+    invariant 0 <= worst_size <= earlier_rows and worst == top_gap(rows, columns, worst_size)
+    invariant if cutoff is some(least) {
+      worst_size > 0 and least == rows[worst_size - 1]
+    } else {
+      worst_size == 0
+    }
+
+    invariant every size in 0..earlier_rows + 1 {
+      top_gap(rows, columns, size) <= if size < worst_size { worst - 1 } else { worst }
+    }
+
     open_columns = columns.size - columns.partition_point(column => column <= earlier_rows)
+    prove open_columns == columns.count(column => column > earlier_rows)
+    proof one_more_row(rows, columns, earlier_rows)
     shortfall += total - open_columns
-    if shortfall > worst { (cutoff, worst) = (total, shortfall) }
+    if shortfall > worst {
+      (cutoff, worst) = (total, shortfall)
+      spec worst_size = earlier_rows + 1
+    }
   }
+
+  proof worst_of_largest_is_worst(totals, rows, columns, worst_size)
 
   cutoff
 }

@@ -1,3 +1,4 @@
+import random
 import ./helpers { splits_of, tables_with }
 
 test "rows that are only impossible together are named together" {
@@ -50,4 +51,11 @@ test "small totals are refused just when no table has them, and the worst rows a
       }
     }
   }
+}
+
+test "the worst rows of up to ten are named" (rows: [u8; 10], height: u8, seed: Int) {
+  var rng = random.new(seed), columns = List.filled(8, 0)
+  totals = rows[..height % 11].map(total => Int(total) % 10)
+  for _ in 0..totals.sum() { columns[min(rng.below(8), rng.below(8))] += 1 }
+  expect find_shortfall(Totals.new(totals, columns)) == plain_shortfall(totals, columns)
 }

@@ -4,7 +4,7 @@ import random { Rng }
 import ./bit_row { has_width, is_yes, yes_count }
 import ./cells { TableError, column_sum, has_totals, is_table, is_yes_or_no, totals_of }
 import ./first_table { fill_greedily }
-import ./shortfall { Shortfall, find_shortfall, is_genuine }
+import ./shortfall { Shortfall, find_shortfall, is_genuine, is_worst }
 import ./totals { Totals }
 import ./trade { trade_rows }
 
@@ -48,6 +48,9 @@ pub fn YesNoTable.new(cells: [List<Int>]) -> YesNoTable fails TableError {
 pub fn YesNoTable.with_totals(totals: Totals) -> YesNoTable fails Shortfall {
   claim if succeeds { result.totals == totals }
   claim if fails Shortfall(shortfall) { is_genuine(shortfall, totals) }
+  claim if fails Shortfall(shortfall) {
+    is_worst(totals, shortfall.needed - shortfall.available, shortfall.rows.size)
+  }
 
   if find_shortfall(totals) is some(shortfall) { fail shortfall }
   rows = fill_greedily(totals)

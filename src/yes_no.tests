@@ -72,3 +72,30 @@ test "shared columns and the C-score match a count of the cells" (
 
   expect found.c_score() == if pairs == 0 { 0.0 } else { F64(checkerboards) / F64(pairs) }
 }
+
+// Each round moves a yes to a row that has at least as many, until no table has the totals.
+test "large totals are met right up to the edge of what's possible" (seed: Int) {
+  var rng = random.new(seed)
+  start = YesNoTable.new(random_cells(70, 70, edit rng)).totals
+  var rows = copy start.rows
+  loop {
+    totals = Totals.new(rows, start.columns)
+    built = YesNoTable.with_totals(totals) catch Shortfall(shortfall) {
+      expect shortfall.needed == shortfall.rows.sum(row => rows[row])
+      expect shortfall.available == start.columns.sum(total => min(total, shortfall.rows.size))
+      expect shortfall.needed == shortfall.available + 1
+      return
+    }
+
+    expect built.totals == totals
+    pair = rng.sample(List.filled_by(70, row => row).filter(row => rows[row] > 0), 2)
+      .sorted_by(row => rows[row])
+    rows[pair[0]] -= 1
+    rows[pair[1]] += 1
+  }
+}
+
+test "the C-score counts every pair of rows in a tall table" {
+  cells: List<List<Int>> = List.filled_by(200, row => [row % 2, 1 - row % 2])
+  expect YesNoTable.new(cells).c_score() == 100.0 * 100.0 / (200.0 * 199.0 / 2.0)
+}
