@@ -1,0 +1,34 @@
+// The README's examples, which also show that a seed goes on giving the same samples. If a change
+// is meant to use the random numbers differently, update the README with these.
+
+import random
+
+test "the README's two species get the ranking that it shows" {
+  observed = YesNoTable.new([
+    [1, 1, 1, 1, 0, 0, 0, 0],
+    [0, 0, 0, 0, 1, 1, 1, 1],
+    [1, 0, 1, 0, 1, 1, 0, 0],
+    [0, 1, 1, 0, 0, 1, 0, 1],
+    [1, 0, 0, 1, 1, 0, 1, 0],
+  ])
+
+  var rng = random.new(2027)
+  found = Ranking.of_yes_no(observed, sampled => F64(sampled.shared(0, 1)), edit rng)
+  expect "{found}"
+    == "of 9,999 samples (from a chain, 25 trades apart), 0 below, 550 tied and 9449 above"
+  expect found.p_low().to_fixed(3) == "0.055"
+}
+
+test "the README's totals give the tables that it shows" {
+  var rng = random.new(2027)
+  given = Totals.new(rows: [2, 1, 2], columns: [2, 2, 1])
+  drawn = CountTable.draw(given, edit rng)
+  expect drawn.table.cells == [[1, 0, 1], [0, 1, 0], [1, 1, 0]] and drawn.origin == :independent
+
+  var trading = Chain.new(YesNoTable.with_totals(given))
+  for trades in [315, 15] {
+    traded = trading.next(edit rng)
+    expect traded.table.cells() == [[0, 1, 1], [1, 0, 0], [1, 1, 0]]
+      and traded.origin == :chain(trades)
+  }
+}
