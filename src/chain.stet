@@ -52,15 +52,6 @@ pub fn Chain.new(take start: YesNoTable, spacing: Spacing? = none, warm_up: Size
 
   freedoms = row_freedoms(start.totals)
   free_rows = List.filled_by(freedoms.size, row => row).filter(row => freedoms[row] > 0)
-  proof {
-    prove List.filled_by(freedoms.size, row => row) == range_list(0, start.totals.rows.size)
-    filter_same(
-      range_list(0, freedoms.size),
-      row => (freedoms.get(row) else 0) > 0,
-      row => can_trade(start.totals, row),
-    )
-  }
-
   prove free_rows == rows_that_can_trade(start.totals)
 
   // With nobody to trade with, there's only one table.

@@ -164,8 +164,6 @@ fn values_along<E>(
 
   var chain = copy start, values = List<F64>()
   for taken in 0..samples {
-    invariant chain.spacing == start.spacing
-      and chain.warm_up_left == if taken == 0 { start.warm_up_left } else { 0 }
     invariant YesNoTable.trade.calls.size + chain.warm_up_left
       == start.warm_up_left + taken * start.spacing
 

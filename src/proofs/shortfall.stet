@@ -25,8 +25,6 @@ proof fn one_more_row(rows: [Int], columns: [Int], size: Int) {
   require 0 <= size < rows.size
   claim top_gap(rows, columns, size + 1)
     == top_gap(rows, columns, size) + rows[size] - columns.count(column => column > size)
-
-  prove supply(columns, size + 1) == supply(columns, size) + columns.count(column => column > size)
 }
 
 // `rows` and `columns` are the totals, sorted. If their first `size` rows are the worst of the
@@ -91,10 +89,8 @@ proof fn largest_rows_need_most(rows: [Int], sorted: [Int], group: [Int]) {
   if group.size > 0 {
     level = sorted[group.size - 1]
     need_is_within_excess(rows, group, level, rows.size)
-    permutation_sum(sorted, rows, total => max(total - level, 0))
     prove excess(sorted[group.size..], level) == 0
     prove excess(sorted[..group.size], level) == sorted[..group.size].sum() - group.size * level
-    prove excess(sorted, level) == excess(sorted[..group.size], level)
   }
 }
 
