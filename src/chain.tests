@@ -76,6 +76,30 @@ test "a chain is fair on a table of 600 rows, or of 600 columns" {
   }
 }
 
+// Such a table is a shuffle of its rows, and if all of those are equally likely, the cycle that
+// leads from a row back to itself has each length equally often.
+test "a chain is fair on a large square table with one yes in each row and column" {
+  set_time_limit(120s)
+  size = 130
+  var chain = Chain.new(YesNoTable.new(diagonal(size))), rng = random.new(29)
+  var seen = List.filled(size, 0)
+  for _ in 0..2000 {
+    found = chain.next(edit rng).table
+    var row = 0
+    for steps in 0..size {
+      var column = 0
+      while not found.has(row, column) { column += 1 }
+      row = column
+      if row == 0 {
+        seen[steps] += 1
+        break
+      }
+    }
+  }
+
+  expect seen.sum() == 2000 and fits(seen, List.filled(size, 1.0 / F64(size)))
+}
+
 test "no row or column stays put, whatever the table's size" {
   size = each(64, 66, 130, 5000)
   is_tall = each(true, false)
