@@ -90,6 +90,8 @@ fn default_spacing(freedoms: [Int]) -> Int {
 pub fn Chain.next(edit self, edit rng: Rng) -> Sample<YesNoTable> {
   claim result.table.totals == old @table.totals and @table == result.table
   claim result.origin is :chain(trades) and trades == YesNoTable.trade.calls.size
+  claim result.origin is :chain(trades) and trades == old @warm_up_left + @spacing
+  claim @warm_up_left == 0 and @spacing == old @spacing
 
   trades = @advance(edit rng)
   Sample.new(@table, :chain(trades))
