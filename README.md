@@ -81,18 +81,37 @@ A statistic is any function from a table to an F64. It may fail or be infinite, 
 **Speed.** On one core, a draw of counts takes 0.1 to 0.4 microseconds a cell, however large the counts are. A yes-or-no sample at the default spacing takes about 15 microseconds at 50 by 50, 6 ms at 1,000 by 1,000 (a fifth full), and 0.13 s at 10,000 by 10,000 (a hundredth full). `c_score()` looks at every pair of rows, so on a tall table it takes longer than the sampling does.
 
 ## What's proved
-These hold for every call that returns, whatever the random numbers are. For `with_totals` and its refusals, they rest on the check in the next section.
-- Every table that's drawn, built or reached by trades has exactly the given row and column totals. No cell is negative, and a yes-or-no table's are all 0 or 1.
-- `Totals.new` accepts exactly the totals described above.
+These hold for every call that returns, whatever the random numbers are.
+
+**Tables**
+- Every table that's drawn, built or reached by trades has exactly the given row and column totals. No cell is negative, and a yes-or-no table's are all 0 or 1. For `with_totals`, this rests on the check in the next section.
+- `Totals.new` accepts exactly the totals described above. The two tables' `new` accept exactly the cells that have equally long rows, no negative cell and a sum that fits in an Int, and for a `YesNoTable`, only 0 and 1.
+
+**Refusals**
 - Totals that some yes-or-no table has are never refused. The rows that a refusal names really do need more yeses than the columns can give them, and its two numbers are right.
-- A draw of counts says that it's independent, and a chain's sample says that it came from a chain.
-- A ranking's three counts add up to the number of samples, and it counts no more of them `below` or `above` than really are.
+- No group of rows falls further short than the one that's named, and no smaller group falls as far.
+
+**Chains**
+- A draw of counts says that it's independent, and a chain's sample says that it came from a chain. The number in its `origin` is the number of trades that were made for it, including those that changed nothing.
+- A chain uses the `spacing` and the `warm_up` that you give it, unless there's nothing to trade. The defaults' sizes are only tested.
+- The rows that a chain leaves out are the same in every table with those totals, and it only makes no trades if no other table has them. That it picks evenly among the other rows is only tested.
+
+**Rankings**
+- A ranking has as many values as you asked for, and says rightly whether they came from a chain. Its draws and its chains have the totals that you gave.
+- A yes-or-no ranking makes as many trades for each sample as its `origin` says, which is the `spacing` if you gave one and there's anything to trade. `of_yes_no_totals` also makes the `warm_up` that you gave. That's a count of all its trades, and that each value is your statistic of the right table along the way is only tested.
+- `below`, `tied` and `above` count the values exactly, with those within one part in 10^12 of the observed one as ties.
+- `p_low()` and `p_high()` count the ties and the observed table against it, so they're never smaller than a count with no tolerance gives. `p_two_sided()` is twice the smaller of them, and at most 1. All three are above 0. Whether they're valid also depends on fair samples, which are only tested.
+
+The compiler also refuses any use of a clock or of the system's random numbers in these calls, so your `random.Rng` is their only source of chance.
 
 ## What's checked on every call
-`YesNoTable.with_totals` checks the table that it builds, or the shortfall that it finds, and would panic rather than return a wrong one. That it never has to is tested, on all the totals of some small shapes and on random larger ones.
+`YesNoTable.with_totals` checks the table that it builds, and would panic rather than return a wrong one. That it never has to is tested, on all the totals of some small shapes, on random larger ones, and on 70 by 70 totals right up to the edge of what's possible.
+
+Indexes and sums that the compiler couldn't prove safe are checked too, and would panic. So does a row or a column number that's outside the table.
 
 ## What's only tested
-- That the samples are fair. Counts are compared with Fisher's formula, and chains with a list of every possible table. The chances for counts are worked out in floating point, so they can be off by up to about one part in 10,000 when the totals near the largest Int, and by far less at ordinary sizes.
-- That a refusal names the group of rows that falls furthest short.
-- The statistics, the p-values and the effect size. These include published p-values for the finches and for a survey, and a test that `of_yes_no` stays valid when its chain barely moves.
-- That valid cells are accepted, that the same random numbers repeat the samples, and the number of trades in an `origin`.
+- That draws of counts are fair. Small tables are compared with Fisher's formula, and those of up to 10,000 cells with their known mean and spread. The chances are worked out in floating point, so they can be off by up to about one part in 10,000 when the totals near the largest Int, and by far less at ordinary sizes.
+- That chains are fair. Small tables are compared with a list of every possible table, and ones of 600 by 3, 3 by 600 and a sparse 130 by 130 with exact chances. That covers how a trade deals the entries, since the proofs only say that it keeps the totals.
+- That `of_yes_no` stays valid when its chain barely moves, and that the default warm-up forgets a small table.
+- The statistics, the mean and the effect size, against plain sums. The tests include published p-values for the finches and for a survey.
+- That the same random numbers repeat the samples, that the examples above give what they show, and the place and the wording in a `TotalsError` or a `TableError`.
