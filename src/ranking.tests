@@ -280,6 +280,23 @@ test "impossible totals can't be ranked" {
   ) fails Shortfall { rows: [0], .. }
 }
 
+// The share of two species's islands that have both, which is 0 / 0 if neither was found.
+fn jaccard(found: YesNoTable, first: Int, second: Int) -> F64 {
+  both = found.shared(first, second)
+  F64(both) / F64(found.totals.rows[first] + found.totals.rows[second] - both)
+}
+
+test "an observed statistic that isn't a number is refused before any sampling" {
+  observed = YesNoTable.new([[0, 0], [0, 0], [1, 0], [0, 1]])
+  var rng = random.new(30), tables_seen = 0
+  expect Ranking.of_yes_no(observed, found => {
+    tables_seen += 1
+    jaccard(found, 0, 1)
+  }, edit rng) fails NotANumber {}
+
+  expect tables_seen == 1
+}
+
 data EmptyCorner {}
 
 test "a statistic's own failure reaches the caller" {
