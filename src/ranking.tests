@@ -297,6 +297,48 @@ test "an observed statistic that isn't a number is refused before any sampling" 
   expect tables_seen == 1
 }
 
+type RankingKind = counts | count_totals | yes_no | yes_no_totals
+
+// A statistic that counts its calls, and is NaN on one of them. Call 0 is for the observed table.
+type Spoiled { bad_call: Int, calls: Int = 0 }
+
+fn Spoiled.value(edit self) -> F64 {
+  value = if @calls == @bad_call { F64.nan() } else { F64(@calls) }
+  @calls += 1
+  value
+}
+
+fn Spoiled.rank(edit self, kind: RankingKind, samples: Size, edit rng: Rng) -> Ranking {
+  cells = diagonal(3)
+  totals = CountTable.new(cells).totals
+  match kind {
+    :counts => Ranking.of_counts(CountTable.new(cells), _ => @value(), edit rng, samples)
+    :count_totals => Ranking.of_count_totals(totals, @value(), _ => @value(), edit rng, samples)
+    :yes_no => Ranking.of_yes_no(YesNoTable.new(cells), _ => @value(), edit rng, samples)
+    :yes_no_totals => Ranking.of_yes_no_totals(totals, @value(), _ => @value(), edit rng, samples)
+  }
+}
+
+test "a ranking goes on until its statistic isn't a number, and no further" (
+  samples: u8,
+  bad_call: u8,
+  seed: Int,
+) {
+  kind = each(RankingKind.all)
+  var rng = random.new(seed), statistic = Spoiled { bad_call }
+  if bad_call <= samples {
+    expect statistic.rank(kind, samples, edit rng) fails NotANumber {}
+  } else {
+    expect statistic.rank(kind, samples, edit rng).values.size == samples
+  }
+
+  expect statistic.calls == 1 + Int(min(bad_call, samples))
+
+  // A bad observed value doesn't even cost a warm-up.
+  var unused = random.new(seed)
+  if bad_call == 0 { expect rng.next() == unused.next() }
+}
+
 data EmptyCorner {}
 
 test "a statistic's own failure reaches the caller" {
