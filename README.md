@@ -74,7 +74,7 @@ Rows and columns are numbered from 0. The same `random.Rng` state gives the same
 
 A `Sample` has a `table` and an `origin`, which is `:independent`, or `:chain(trades)` with the number of trades since the sample before.
 
-A statistic is any function from a table to an F64. It may fail or be infinite, but a NaN is refused with `NotANumber`. A `Ranking` has the `observed` value, the sampled `values` (9,999 by default), how many of them are `below`, `tied` and `above`, and their `origin`. It gives `p_low()`, `p_high()`, `p_two_sided()`, `mean()` and `effect_size()`. Ties count against the observed table, and that table counts as one more sample, so a p-value is never 0.
+A statistic is any function from a table to an F64. It may fail or be infinite, but the first NaN ends the ranking with `NotANumber`. A `Ranking` has the `observed` value, the sampled `values` (9,999 by default), how many of them are `below`, `tied` and `above`, and their `origin`. It gives `p_low()`, `p_high()`, `p_two_sided()`, `mean()` and `effect_size()`. Ties count against the observed table, and that table counts as one more sample, so a p-value is never 0.
 
 **How far to trust a chain.** Neighboring samples resemble each other, and the default `spacing` and `warm_up` are rules of thumb. `Ranking.of_yes_no` doesn't depend on them to be valid, since it uses Besag and Clifford's serial test: too short a spacing can hide a pattern, but doesn't make false alarms more common than the p-value says. `Chain` and `of_yes_no_totals` do depend on them, so raise both and see that your answer stays the same.
 

@@ -74,12 +74,13 @@ pub fn Ranking.of_count_totals<E>(
 
   claim before CountTable.draw(drawn, _) { drawn == totals } except [statistic]
 
+  value = rankable(observed)
   var values = List<F64>()
   for _ in 0..samples {
-    values.push(statistic(CountTable.draw(totals, edit rng).table))
+    values.push(rankable(statistic(CountTable.draw(totals, edit rng).table)))
   }
 
-  Ranking.new(observed, values, :independent)
+  Ranking.new(value, values, :independent)
 }
 
 // Ranks a yes-or-no table among samples from a chain of trades that passes through it.
@@ -106,7 +107,7 @@ pub fn Ranking.of_yes_no<E>(
 
   claim before Chain.advance(chain, _) { chain.table.totals == observed.totals } except [statistic]
 
-  value = statistic(observed)
+  value = rankable(statistic(observed))
 
   // Trades are reversible, so the run backward is made just as the run forward is.
   start = Chain.new(observed, spacing, warm_up: 0)
@@ -141,7 +142,8 @@ pub fn Ranking.of_yes_no_totals<E>(
   claim before Chain.advance(chain, _) { chain.table.totals == totals } except [statistic]
 
   start = Chain.new(YesNoTable.with_totals(totals), spacing, warm_up)
-  Ranking.new(observed, values_along(start, statistic, edit rng, samples), :chain(start.spacing))
+  value = rankable(observed)
+  Ranking.new(value, values_along(start, statistic, edit rng, samples), :chain(start.spacing))
 }
 
 // Samples are as far apart as the caller asked, unless these totals leave nothing to trade.
@@ -155,8 +157,11 @@ fn values_along<E>(
   statistic: fn(YesNoTable) -> F64 fails E,
   edit rng: Rng,
   samples: Size,
-) -> List<F64> fails E {
-  claim if succeeds { result.size == samples }
+) -> List<F64> fails E | NotANumber {
+  claim if succeeds {
+    result.size == samples and result.all(value => not value.is_nan())
+  }
+
   claim if succeeds {
     YesNoTable.trade.calls.size
       == if samples == 0 { 0 } else { start.warm_up_left + samples * start.spacing }
@@ -168,21 +173,27 @@ fn values_along<E>(
       == start.warm_up_left + taken * start.spacing
 
     _ = chain.advance(edit rng)
-    values.push(statistic(chain.table))
+    values.push(rankable(statistic(chain.table)))
   }
 
   values
 }
 
-fn Ranking.new(observed: F64, take values: List<F64>, origin: Origin) -> Ranking fails NotANumber {
-  claim fails == (observed.is_nan() or (old values).any(value => value.is_nan()))
-  claim if succeeds {
-    identical(result.observed, observed)
-      and identical(result.values, old values)
-      and result.origin == origin
-  }
+// Each value comes through here as soon as it's known, since a run of samples can take minutes.
+fn rankable(value: F64) -> F64 fails NotANumber {
+  claim fails == value.is_nan()
+  claim if succeeds { identical(result, value) }
 
-  if observed.is_nan() or values.any(value => value.is_nan()) { fail NotANumber {} }
+  if value.is_nan() { fail NotANumber {} }
+  value
+}
+
+fn Ranking.new(observed: F64, take values: List<F64>, origin: Origin) -> Ranking {
+  proved require not observed.is_nan() and values.all(value => not value.is_nan())
+  claim identical(result.observed, observed)
+    and identical(result.values, old values)
+    and result.origin == origin
+
   var below = 0, tied = 0, above = 0
   for at, value in values {
     invariant below == values[..at].count(each => each < observed and is_apart(each, observed))

@@ -1,7 +1,9 @@
 import random
 import ./helpers { diagonal, fits, random_cells, tables_with }
 
-fn rank(observed: F64, values: [F64]) -> Ranking { Ranking.new(observed, values, :independent) }
+fn rank(observed: F64, values: [F64]) -> Ranking {
+  Ranking.new(rankable(observed), values.map(value => rankable(value)), :independent)
+}
 
 test "ties count against the observed value on both sides" {
   ranking = rank(5.0, [1.0, 5.0, 9.0, 2.0, 5.0, 3.0, 4.0, 4.0, 0.0])
