@@ -88,7 +88,7 @@ These hold for every call that returns, whatever the random numbers are.
 - `Totals.new` accepts exactly the totals described above. The two tables' `new` accept exactly the cells that have equally long rows, no negative cell and a sum that fits in an Int, and for a `YesNoTable`, only 0 and 1.
 
 **Refusals**
-- Totals that some yes-or-no table has are never refused. The rows that a refusal names really do need more yeses than the columns can give them, and its two numbers are right.
+- `with_totals` never refuses totals that some yes-or-no table has. The rows that a refusal names really do need more yeses than the columns can give them, and its two numbers are right.
 - No group of rows falls further short than the one that's named, and no smaller group falls as far.
 
 **Chains**
@@ -98,11 +98,14 @@ These hold for every call that returns, whatever the random numbers are.
 
 **Rankings**
 - A ranking has as many values as you asked for, and says rightly whether they came from a chain. Its draws and its chains have the totals that you gave.
-- A yes-or-no ranking makes as many trades for each sample as its `origin` says, which is the `spacing` if you gave one and there's anything to trade. `of_yes_no_totals` also makes the `warm_up` that you gave. That's a count of all its trades, and that each value is your statistic of the right table along the way is only tested.
+- A ranking of counts makes a fresh draw for each sample. A ranking from totals ranks the observed value that you gave.
+- A yes-or-no ranking makes as many trades for each sample as its `origin` says, which is the `spacing` if you gave one and there's anything to trade. `of_yes_no_totals` also makes the `warm_up` that you gave. That's a count of all its trades, and not of those between each two samples.
 - `below`, `tied` and `above` count the values exactly, with those within one part in 10^12 of the observed one as ties.
 - `p_low()` and `p_high()` count the ties and the observed table against it, so they're never smaller than a count with no tolerance gives. `p_two_sided()` is twice the smaller of them, and at most 1. All three are above 0. Whether they're valid also depends on fair samples, which are only tested.
 
-The compiler also refuses any use of a clock or of the system's random numbers in these calls, so your `random.Rng` is their only source of chance.
+For all four kinds of ranking, it's only tested that each value is your statistic of the right table, and that a ranking fails only for a NaN, impossible totals or your statistic's own failure.
+
+The compiler also refuses any use of a clock or of the system's random numbers in these calls, so your `random.Rng` is their only source of chance, unless your statistic has one of its own.
 
 ## What's checked on every call
 `YesNoTable.with_totals` checks the table that it builds, and would panic rather than return a wrong one. That it never has to is tested, on all the totals of some small shapes, on random larger ones, and on 70 by 70 totals right up to the edge of what's possible.

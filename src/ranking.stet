@@ -55,6 +55,7 @@ pub fn Ranking.of_counts<E>(
     result.values.size == samples and result.origin == :independent
   }
 
+  claim if succeeds { CountTable.draw.calls.size == samples } except [statistic]
   claim before CountTable.draw(drawn, _) { drawn == observed.totals } except [statistic]
 
   Ranking.of_count_totals(observed.totals, statistic(observed), statistic, edit rng, samples)
@@ -72,6 +73,8 @@ pub fn Ranking.of_count_totals<E>(
     result.values.size == samples and result.origin == :independent
   }
 
+  claim if succeeds { identical(result.observed, observed) }
+  claim if succeeds { CountTable.draw.calls.size == samples } except [statistic]
   claim before CountTable.draw(drawn, _) { drawn == totals } except [statistic]
 
   value = rankable(observed)
@@ -130,6 +133,7 @@ pub fn Ranking.of_yes_no_totals<E>(
   warm_up: Size? = none,
 ) -> Ranking fails E | Shortfall | NotANumber {
   claim if succeeds { result.values.size == samples and result.origin is :chain(_) }
+  claim if succeeds { identical(result.observed, observed) }
   claim if succeeds and result.origin is :chain(apart) { keeps_spacing(totals, spacing, apart) }
   claim if succeeds
       and result.origin is :chain(apart)
