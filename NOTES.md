@@ -1,6 +1,7 @@
 # Notes
 
 ## Open questions
+- **Should trades favor rows with similar totals?** We pick each pair of rows evenly, and with the default warm-up that falls short of rules 3 and 5 on nearly nested tables. At 200 by 200, a statistic whose true mean is 50 averaged 33 in a chain's first sample. At 1,000 by 1,000 with 999 samples, `of_yes_no_totals` gave p = 0.001 to 8 of 200 random tables. `of_yes_no` stays valid. In a trial, making half of the trades between rows with neighboring totals removed the bias on those tables. But it would change what every seed gives, and it would still be a rule of thumb. For now, the README says what to pass.
 - **Which rows are "responsible" for impossible totals?** Several sets of rows can each be impossible. We name the set that falls furthest short, and the smallest such set. That set is unique, so it doesn't depend on the order of the rows, and rows with equal totals are blamed together.
 - **What are the "random numbers" that the user gives?** We take a `random.Rng`, since the count of numbers that a draw needs isn't known beforehand.
 

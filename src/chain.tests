@@ -100,6 +100,26 @@ test "a chain is fair on a large square table with one yes in each row and colum
   expect seen.sum() == 2000 and fits(seen, List.filled(size, 1.0 / F64(size)))
 }
 
+// Each pair of rows has all the columns of the pairs above it, so a row can only trade with its
+// partner, and each pair is a fair coin. The default warm-up is too short for such a table.
+test "a chain is fair on a nearly nested table, with the warm-up that the README advises" {
+  set_time_limit(120s)
+  size = 100
+  steps = List.filled_by(size, row => List.filled_by(size, column => {
+    Int(column / 2 < row / 2 or column == row)
+  }))
+
+  start = Chain.new(YesNoTable.new(steps), spacing: 1, warm_up: 5 * size * size)
+  var rng = random.new(31), seen = [0, 0]
+  for _ in 0..100 {
+    var chain = copy start
+    found = chain.next(edit rng).table
+    for row in 0..size by 2 { seen[Int(found.has(row, row))] += 1 }
+  }
+
+  expect fits(seen, [0.5, 0.5])
+}
+
 test "no row or column stays put, whatever the table's size" {
   size = each(64, 66, 130, 5000)
   is_tall = each(true, false)
