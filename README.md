@@ -76,11 +76,13 @@ A `Sample` has a `table` and an `origin`, which is `:independent`, or `:chain(tr
 
 A statistic is any function from a table to an F64. It may fail or be infinite, but the first NaN ends the ranking with `NotANumber`. A `Ranking` has the `observed` value, the sampled `values` (9,999 by default), how many of them are `below`, `tied` and `above`, and their `origin`. It gives `p_low()`, `p_high()`, `p_two_sided()`, `mean()` and `effect_size()`. Ties count against the observed table, and that table counts as one more sample, so a p-value is never 0.
 
+**Ties.** Values within one part in 10^12 of each other are tied. If your statistic subtracts large sums, as the G statistic does, its rounding can be larger than that, which splits ties and makes p-values too small. Round such a statistic, as in `(g * 1e6).round()`.
+
 **How far to trust a chain.** Neighboring samples resemble each other, and the default `spacing` and `warm_up` are rules of thumb. `Ranking.of_yes_no` doesn't depend on them to be valid, since it uses Besag and Clifford's serial test: too short a spacing can hide a pattern, but doesn't make false alarms more common than the p-value says. `Chain` and `of_yes_no_totals` do depend on them, so raise both and see that your answer stays the same.
 
 The defaults are too short for a nearly nested table of 100 rows or more, where almost every row has all the yeses of the smaller ones, so few pairs of rows have anything to trade. There `Chain`'s first samples resemble its start, and `of_yes_no_totals` can give a false alarm. With n rows, give a `spacing` of n² and a `warm_up` of 5n², or use `of_yes_no` if you have the table.
 
-**Speed.** On one core, a draw of counts takes 0.1 to 0.4 microseconds a cell, however large the counts are. A yes-or-no sample at the default spacing takes about 15 microseconds at 50 by 50, 6 ms at 1,000 by 1,000 (a fifth full), and 0.13 s at 10,000 by 10,000 (a hundredth full). `c_score()` looks at every pair of rows, so on a tall table it takes longer than the sampling does.
+**Speed.** On one core, a draw of counts takes 0.1 to 0.4 microseconds a cell, however large the counts are. A yes-or-no sample at the default spacing takes about 15 microseconds at 50 by 50, 6 ms at 1,000 by 1,000 (a fifth full), and 0.13 s at 10,000 by 10,000 (a hundredth full). A few rows that are far fuller than the rest, such as widespread species among rare ones, raise the default spacing, and can make a large table tens of times slower. Swapping its rows and columns avoids that, if the columns' totals are more even. `c_score()` looks at every pair of rows, so on a tall table it takes longer than the sampling does.
 
 ## What's proved
 These hold for every call that returns, whatever the random numbers are.
