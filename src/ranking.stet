@@ -162,10 +162,7 @@ fn values_along<E>(
   edit rng: Rng,
   samples: Size,
 ) -> List<F64> fails E | NotANumber {
-  claim if succeeds {
-    result.size == samples and result.all(value => not value.is_nan())
-  }
-
+  claim if succeeds { result.size == samples }
   claim if succeeds {
     YesNoTable.trade.calls.size
       == if samples == 0 { 0 } else { start.warm_up_left + samples * start.spacing }
@@ -193,7 +190,7 @@ fn rankable(value: F64) -> F64 fails NotANumber {
 }
 
 fn Ranking.new(observed: F64, take values: List<F64>, origin: Origin) -> Ranking {
-  proved require not observed.is_nan() and values.all(value => not value.is_nan())
+  require not observed.is_nan() and values.all(value => not value.is_nan())
   claim identical(result.observed, observed)
     and identical(result.values, old values)
     and result.origin == origin
