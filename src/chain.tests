@@ -1,5 +1,5 @@
 import random
-import ./helpers { diagonal, fits, ln_factorials, random_cells, splits_of, tables_with }
+import ./helpers { diagonal, fits, ln_factorials, random_cells, splits_of, staircase, tables_with }
 
 test "a chain visits every table equally often" {
   totals = each(
@@ -100,16 +100,10 @@ test "a chain is fair on a large square table with one yes in each row and colum
   expect seen.sum() == 2000 and fits(seen, List.filled(size, 1.0 / F64(size)))
 }
 
-// Each pair of rows has all the columns of the pairs above it, so a row can only trade with its
-// partner, and each pair is a fair coin. The default warm-up is too short for such a table.
-test "a chain is fair on a nearly nested table, with the warm-up that the README advises" {
+test "a chain is fair on a nearly nested table, with the default warm-up" {
   set_time_limit(120s)
   size = 100
-  steps = List.filled_by(size, row => List.filled_by(size, column => {
-    Int(column / 2 < row / 2 or column == row)
-  }))
-
-  start = Chain.new(YesNoTable.new(steps), spacing: 1, warm_up: 5 * size * size)
+  start = Chain.new(YesNoTable.new(staircase(size)), spacing: 1)
   var rng = random.new(31), seen = [0, 0]
   for _ in 0..100 {
     var chain = copy start
@@ -118,6 +112,49 @@ test "a chain is fair on a nearly nested table, with the warm-up that the README
   }
 
   expect fits(seen, [0.5, 0.5])
+}
+
+// The new place of each row and each column of a square table.
+data Places { rows: List<Int>, columns: List<Int> }
+
+fn Places.in_order(size: Size) -> Places {
+  Places { rows: List.filled_by(size, at => at), columns: List.filled_by(size, at => at) }
+}
+
+fn Places.shuffle(edit self, edit rng: Rng) {
+  rng.shuffle(edit @rows)
+  rng.shuffle(edit @columns)
+}
+
+fn Places.arrange(self, cells: [List<Int>]) -> YesNoTable {
+  var moved = copy cells
+  for row, found in cells {
+    for column, cell in found { moved[@rows[row]][@columns[column]] = cell }
+  }
+
+  YesNoTable.new(moved)
+}
+
+// Says whether this cell of the diagonal is a yes, in its new place.
+fn Places.has_diagonal(self, found: YesNoTable, at: Int) -> Bool {
+  found.has(@rows[at], @columns[at])
+}
+
+test "first samples of a staircase of 200 rows average 50 heads, from any start and in any order" {
+  set_time_limit(120s)
+  is_shuffled = each(false, true)
+  is_from_totals = each(true, false)
+  var rng = random.new(32), places = Places.in_order(200), heads = 0
+  if is_shuffled { places.shuffle(edit rng) }
+  observed = places.arrange(staircase(200))
+  start = if is_from_totals { YesNoTable.with_totals(observed.totals) } else { observed }
+  for _ in 0..200 {
+    var chain = Chain.new(start)
+    found = chain.next(edit rng).table
+    for at in 0..200 by 2 { heads += Int(places.has_diagonal(found, at)) }
+  }
+
+  expect 48.5 < F64(heads) / 200.0 < 51.5
 }
 
 test "no row or column stays put, whatever the table's size" {

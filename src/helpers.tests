@@ -81,6 +81,14 @@ pub fn diagonal(size: Size) -> List<List<Int>> {
   List.filled_by(size, row => List.filled_by(size, column => Int(row == column)))
 }
 
+// Makes nearly nested cells. Each pair of rows has all the columns of the pairs above it, so a row
+// can only trade with its partner, and each cell on the diagonal is a fair coin.
+pub fn staircase(size: Size) -> List<List<Int>> {
+  List.filled_by(size, row => List.filled_by(size, column => {
+    Int(column / 2 < row / 2 or column == row)
+  }))
+}
+
 // The logarithm of the product of these numbers' factorials.
 pub fn ln_factorials(numbers: [Int]) -> F64 {
   var sum = 0.0

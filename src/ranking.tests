@@ -1,5 +1,5 @@
 import random
-import ./helpers { diagonal, fits, random_cells, tables_with }
+import ./helpers { diagonal, fits, random_cells, staircase, tables_with }
 
 fn rank(observed: F64, values: [F64]) -> Ranking {
   Ranking.new(rankable(observed), values.map(value => rankable(value)), :independent)
@@ -224,6 +224,21 @@ test "a ranking from totals has forgotten the table that was built for it" {
   }
 
   expect fits(seen, possible.map(_ => 1.0 / F64(possible.size)))
+}
+
+fn heads(found: YesNoTable) -> F64 {
+  var count = 0
+  for at in 0..found.totals.rows.size by 2 { count += Int(found.has(at, at)) }
+  F64(count)
+}
+
+test "an average value isn't remarkable among the totals of a staircase of 1,000 rows" {
+  set_time_limit(120s)
+  totals = YesNoTable.new(staircase(1000)).totals
+  var rng = random.new(33)
+  ranking = Ranking.of_yes_no_totals(totals, 250.0, heads, edit rng, samples: 99)
+  expect ranking.mean() is some(mean) and 244.0 < mean < 256.0
+  expect 0.3 < ranking.p_high() < 0.75
 }
 
 test "the only table with its totals isn't remarkable" {
