@@ -157,6 +157,51 @@ test "first samples of a staircase of 200 rows average 50 heads, from any start 
   expect 48.5 < F64(heads) / 200.0 < 51.5
 }
 
+// Each step's rows have all the columns of the steps above, and one each of the step's own columns.
+// So a fair table shuffles each step, and a shuffle leaves one row in place on average, with a
+// variance of 1.
+test "a default chain forgets any staircase, and each sample mostly forgets the last" (
+  widest_step: u8,
+  seed: Int,
+) {
+  set_time_limit(120s)
+  var rng = random.new(seed), step_of = List<Int>(), steps = 0
+  while step_of.size < 300 {
+    step_of.grow_by(2 + rng.below(1 + widest_step % 8), steps)
+    steps += 1
+  }
+
+  size = step_of.size
+  var places = Places.in_order(size)
+  places.shuffle(edit rng)
+  start = places.arrange(List.filled_by(size, row => List.filled_by(size, column => {
+    Int(step_of[column] < step_of[row] or column == row)
+  })))
+
+  var chain = Chain.new(start)
+  first = chain.next(edit rng).table
+  in_place = List.filled_by(size, at => places.has_diagonal(first, at)).count(is_yes => is_yes)
+  expect F64(in_place - steps).abs() < 6.0 * F64(steps).sqrt()
+
+  // Of the rows that an independent sample would move, over half do move.
+  var last = copy first, moved = 0
+  for _ in 0..10 {
+    found = chain.next(edit rng).table
+    for row in 0..size { moved += Int(has_moved(found, last, row)) }
+    last = found
+  }
+
+  expect 2 * moved > 10 * (size - steps)
+}
+
+fn has_moved(after: YesNoTable, before: YesNoTable, row: Int) -> Bool {
+  for column in 0..after.totals.columns.size {
+    if after.has(row, column) != before.has(row, column) { return true }
+  }
+
+  false
+}
+
 test "no row or column stays put, whatever the table's size" {
   size = each(64, 66, 130, 5000)
   is_tall = each(true, false)
