@@ -1,7 +1,6 @@
 # Notes
 
 ## Open questions
-- **Should trades favor rows with similar totals?** We pick each pair of rows evenly, and with the default warm-up that falls short of rules 3 and 5 on nearly nested tables. At 200 by 200, a statistic whose true mean is 50 averaged 33 in a chain's first sample. At 1,000 by 1,000 with 999 samples, `of_yes_no_totals` gave p = 0.001 to 8 of 200 random tables. `of_yes_no` stays valid. In a trial, making half of the trades between rows with neighboring totals removed the bias on those tables. But it would change what every seed gives, and it would still be a rule of thumb. For now, the README says what to pass.
 - **How close is a tie?** We take one part in 10^12, which falls short of rule 5 for a statistic whose own rounding is larger. On `[[301, 335], [335, 301]]`, G worked out from sums of x ln x loses half of its ties, and gets p = 0.064 in place of 0.071. A wider tolerance would hide real patterns in a statistic with a large constant part, as ours already does for a sum of log factorials of 4 × 10^12 items. The alternative is to let the caller give the tolerance. For now, the README says to round.
 - **Should a few widespread species slow the whole chain?** We raise the spacing until the freest row turns over. A sparse 3,000 by 3,000 table with a few such rows takes 0.2 s a sample, and 7 ms with its rows and columns swapped. We could swap them ourselves, but the spec says that trades are between rows.
 - **Which rows are "responsible" for impossible totals?** Several sets of rows can each be impossible. We name the set that falls furthest short, and the smallest such set. That set is unique, so it doesn't depend on the order of the rows, and rows with equal totals are blamed together.
@@ -10,10 +9,11 @@
 ## Rules that must always hold
 1. Every table that I get has exactly the row and column totals that I gave, and no negative cell.
 2. My yes-or-no totals are refused only if no table can meet them, and the rows that are named really can't all be filled.
-3. The samples are fair. A table of counts is as likely as it would be if the column labels were shuffled, and trades favor no yes-or-no table over another.
+3. The samples are fair. A table of counts is as likely as it would be if the column labels were shuffled, and trades can reach every yes-or-no table with my totals, and favor none over another.
 4. A sample from a chain of trades is never passed off as an independent one.
 5. A report never makes my table look more remarkable than it is: ties count against it, and a p-value is never 0.
 6. The same random numbers give me the same samples.
+7. Ranking my own yes-or-no table gives valid p-values, however slowly the chain mixes.
 
 ## Other rules that a user would notice
 - The two-sided p-value is twice the smaller one-sided one, and at most 1.

@@ -52,8 +52,8 @@ fn main() {
 ```
 ```text
 [[1, 0, 1], [0, 1, 0], [1, 1, 0]], drawn independently
-[[0, 1, 1], [1, 0, 0], [1, 1, 0]], from a chain, 315 trades apart
-[[0, 1, 1], [1, 0, 0], [1, 1, 0]], from a chain, 15 trades apart
+[[1, 1, 0], [0, 0, 1], [1, 1, 0]], from a chain, 315 trades apart
+[[1, 1, 0], [0, 0, 1], [1, 1, 0]], from a chain, 15 trades apart
 no yes-or-no table has these totals: rows 0, 2 need 6 yeses, but the columns can supply only 5
 ```
 
@@ -80,7 +80,7 @@ A statistic is any function from a table to an F64. It may fail or be infinite, 
 
 **How far to trust a chain.** Neighboring samples resemble each other, and the default `spacing` and `warm_up` are rules of thumb. `Ranking.of_yes_no` doesn't depend on them to be valid, since it uses Besag and Clifford's serial test: too short a spacing can hide a pattern, but doesn't make false alarms more common than the p-value says. `Chain` and `of_yes_no_totals` do depend on them, so raise both and see that your answer stays the same.
 
-The defaults are too short for a nearly nested table of 100 rows or more, where almost every row has all the yeses of the smaller ones, so few pairs of rows have anything to trade. There `Chain`'s first samples resemble its start, and `of_yes_no_totals` can give a false alarm. With n rows, give a `spacing` of n² and a `warm_up` of 5n², or use `of_yes_no` if you have the table.
+Each trade picks any row. Half of the time its partner is any other row, and otherwise it's one with the same total or the next larger one (the next smaller, for the fullest rows). That lets the defaults serve a nearly nested table, where only rows with similar totals have anything to trade.
 
 **Speed.** On one core, a draw of counts takes 0.1 to 0.4 microseconds a cell, however large the counts are. A yes-or-no sample at the default spacing takes about 15 microseconds at 50 by 50, 6 ms at 1,000 by 1,000 (a fifth full), and 0.13 s at 10,000 by 10,000 (a hundredth full). A few rows that are far fuller than the rest, such as widespread species among rare ones, raise the default spacing, and can make a large table tens of times slower. Swapping its rows and columns avoids that, if the columns' totals are more even. `c_score()` looks at every pair of rows, so on a tall table it takes longer than the sampling does.
 
@@ -98,7 +98,7 @@ These hold for every call that returns, whatever the random numbers are.
 **Chains**
 - A draw of counts says that it's independent, and a chain's sample says that it came from a chain. The number in its `origin` is the number of trades that were made for it, including those that changed nothing.
 - A chain uses the `spacing` and the `warm_up` that you give it, unless there's nothing to trade. The defaults' sizes are only tested.
-- The rows that a chain leaves out are the same in every table with those totals, and it only makes no trades if no other table has them. That it picks evenly among the other rows is only tested.
+- The rows that a chain leaves out are the same in every table with those totals, and it only makes no trades if no other table has them. How it pairs the other rows is only tested.
 
 **Rankings**
 - A ranking has as many values as you asked for, and says rightly whether they came from a chain. Its draws and its chains have the totals that you gave.
@@ -119,6 +119,7 @@ Indexes and sums that the compiler couldn't prove safe are checked too, and woul
 ## What's only tested
 - That draws of counts are fair. Small tables are compared with Fisher's formula, and those of up to 10,000 cells with their known mean and spread. The chances are worked out in floating point, so they can be off by up to about one part in 10,000 when the totals near the largest Int, and by far less at ordinary sizes.
 - That chains are fair. Small tables are compared with a list of every possible table, and ones of 600 by 3, 3 by 600 and a sparse 130 by 130 with exact chances. That covers how a trade deals the entries, since the proofs only say that it keeps the totals.
-- That `of_yes_no` stays valid when its chain barely moves, that the default warm-up forgets a small table, and that one of 5n² forgets a nearly nested table of 100 rows.
+- That any two rows that can trade may be paired, with the chances given above, so that trades can reach every table.
+- That `of_yes_no` stays valid when its chain barely moves, and that the defaults forget a small table, and nearly nested staircases of up to 1,000 rows.
 - The statistics, the mean and the effect size, against plain sums. The tests include published p-values for the finches and for a survey.
 - That the same random numbers repeat the samples, that the examples above give what they show, and the place and the wording in a `TotalsError` or a `TableError`.

@@ -28,7 +28,7 @@ test "the README's totals give the tables that it shows" {
   var trading = Chain.new(YesNoTable.with_totals(given))
   for trades in [315, 15] {
     traded = trading.next(edit rng)
-    expect traded.table.cells() == [[0, 1, 1], [1, 0, 0], [1, 1, 0]]
+    expect traded.table.cells() == [[1, 1, 0], [0, 0, 1], [1, 1, 0]]
       and traded.origin == :chain(trades)
   }
 }

@@ -5,6 +5,7 @@ part proofs/chain
 
 import random { Rng }
 import ./cells { column_sum, has_totals, is_yes_or_no }
+import ./pairing { Pairing }
 import ./sample { Sample }
 import ./totals { Totals }
 import ./yes_no { YesNoTable }
@@ -22,11 +23,11 @@ pub type Chain {
   pub readonly table: YesNoTable,  // This is where the chain has got to.
   pub readonly spacing: Int,
   internal readonly warm_up_left: Int,
-  free_rows: List<Int>,
+  pairing: Pairing,
 }
   // Each row that can trade is listed once, and the chain only stands still if no pair can trade.
-  claim @free_rows == rows_that_can_trade(@table.totals)
-  claim if @free_rows.size >= 2 {
+  claim is_permutation(@pairing.rows, rows_that_can_trade(@table.totals))
+  claim if @pairing.rows.size >= 2 {
     @spacing >= 1 and @warm_up_left >= 0
   } else {
     @spacing == 0 and @warm_up_left == 0
@@ -53,10 +54,11 @@ pub fn Chain.new(take start: YesNoTable, spacing: Spacing? = none, warm_up: Size
   freedoms = row_freedoms(start.totals)
   free_rows = List.filled_by(freedoms.size, row => row).filter(row => freedoms[row] > 0)
   prove free_rows == rows_that_can_trade(start.totals)
+  pairing = Pairing.new(free_rows, start.totals)
 
   // With nobody to trade with, there's only one table.
   if free_rows.size < 2 {
-    return Chain { table: start, spacing: 0, warm_up_left: 0, free_rows }
+    return Chain { table: start, spacing: 0, warm_up_left: 0, pairing }
   }
 
   usual = default_spacing(freedoms.filter(freedom => freedom > 0))
@@ -64,7 +66,7 @@ pub fn Chain.new(take start: YesNoTable, spacing: Spacing? = none, warm_up: Size
     table: start,
     spacing: spacing else usual,
     warm_up_left: warm_up else { warm_up_spacings * usual },
-    free_rows,
+    pairing,
   }
 }
 
@@ -108,10 +110,8 @@ internal fn Chain.advance(edit self, edit rng: Rng) -> Int {
   // A trade that changes nothing still counts. Trying again would favor the tables that have many
   // trades to make.
   for _ in 0..trades {
-    first = rng.below(@free_rows.size)
-    other = rng.below(@free_rows.size - 1)
-    second = other + Int(other >= first)
-    @table.trade(@free_rows[first], @free_rows[second], edit rng)
+    (first, second) = @pairing.pick(edit rng)
+    @table.trade(first, second, edit rng)
   }
 
   trades

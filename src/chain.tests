@@ -8,6 +8,8 @@ test "a chain visits every table equally often" {
     Totals.new([1, 1], [1, 1]),
     Totals.new([3, 2, 2, 1], [2, 2, 1, 3]),
     Totals.new([5, 1, 3, 2, 4, 2], [6, 0, 3, 3, 2, 3]),
+    // Here some pairs of rows trade more often than others.
+    Totals.new([3, 1, 4, 2], [2, 2, 2, 2, 2]),
   )
 
   possible = tables_with(totals.rows, totals.columns, largest_cell: 1)
@@ -301,7 +303,7 @@ test "every row that differs between two small tables takes part in trades" {
         chain = Chain.new(YesNoTable.new(first))
         for row, cells in first {
           if possible.any(other => other[row] != cells) {
-            expect chain.free_rows.has(row) and chain.spacing > 0
+            expect chain.pairing.rows.has(row) and chain.spacing > 0
           }
         }
       }
@@ -321,12 +323,12 @@ test "no trades are wasted on species that only live where all the others do" {
   var cells = List<List<Int>>.filled(500, [1, 0, 0])
   cells.append([[1, 1, 0], [1, 0, 1]])
   chain = Chain.new(YesNoTable.new(cells))
-  expect chain.free_rows == [500, 501] and chain.spacing == 10
+  expect chain.pairing.rows == [500, 501] and chain.spacing == 10
 }
 
 test "no trades are wasted on species that live on every island that isn't empty" {
   chain = Chain.new(YesNoTable.new([[1, 1, 0], [1, 0, 0], [1, 1, 0], [0, 1, 0]]))
-  expect chain.free_rows == [1, 3] and chain.spacing == 10
+  expect chain.pairing.rows == [1, 3] and chain.spacing == 10
 }
 
 test "the default spacing grows when one row dwarfs the rest" {

@@ -164,7 +164,8 @@ test "a yes-or-no table gets the p-value that listing every table gives" {
 
 // A chain that only ran forward would put the observed table at an extreme too often.
 test "a random table takes each rank equally often, even if the chain barely moves" {
-  totals = Totals.new([3, 3, 2, 2], [2, 2, 2, 2, 2])
+  // With the second of these, some pairs of rows trade more often than others.
+  totals = Totals.new(each([3, 3, 2, 2], [3, 1, 4, 2]), [2, 2, 2, 2, 2])
   possible = tables_with(totals.rows, totals.columns, largest_cell: 1)
   samples = each(9, 2)
   var rng = random.new(15), seen = List.filled(samples + 1, 0)
