@@ -82,6 +82,8 @@ A statistic is any function from a table to an F64. It may fail or be infinite, 
 
 Each trade picks any row. Half of the time its partner is any other row, and otherwise it's one with the same total or the next larger one (the next smaller, for the fullest rows). That lets the defaults serve a nearly nested table, where only rows with similar totals have anything to trade.
 
+The defaults are still too short where one row has hundreds of entries to trade, and each trade can only move a few, as with a widespread species among rows that share a large core of islands. In one such table of about 300 rows, that species kept 186 of its 300 islands outside the core in the first sample, where a fair table leaves it 150. At 1,000 rows it kept 824 in place of 500. There `Chain`'s samples resemble its start and each other, and `of_yes_no_totals` can give a false alarm. With n rows and m columns, give a `spacing` of n × m and a `warm_up` of five times that, or use `of_yes_no` if you have the table. Swapping the rows and columns also cured those two tables.
+
 **Speed.** On one core, a draw of counts takes 0.1 to 0.4 microseconds a cell, however large the counts are. A yes-or-no sample at the default spacing takes about 15 microseconds at 50 by 50, 6 ms at 1,000 by 1,000 (a fifth full), and 0.13 s at 10,000 by 10,000 (a hundredth full). A few rows that are far fuller than the rest, such as widespread species among rare ones, raise the default spacing, and can make a large table tens of times slower. Swapping its rows and columns avoids that, if the columns' totals are more even. `c_score()` looks at every pair of rows, so on a tall table it takes longer than the sampling does.
 
 ## What's proved
@@ -120,6 +122,6 @@ Indexes and sums that the compiler couldn't prove safe are checked too, and woul
 - That draws of counts are fair. Small tables are compared with Fisher's formula, and those of up to 10,000 cells with their known mean and spread. The chances are worked out in floating point, so they can be off by up to about one part in 10,000 when the totals near the largest Int, and by far less at ordinary sizes.
 - That chains are fair. Small tables are compared with a list of every possible table, and ones of 600 by 3, 3 by 600 and a sparse 130 by 130 with exact chances. That covers how a trade deals the entries, since the proofs only say that it keeps the totals.
 - That any two rows that can trade may be paired, with the chances given above, so that trades can reach every table.
-- That `of_yes_no` stays valid when its chain barely moves, and that the defaults forget a small table, and nearly nested staircases of up to 1,000 rows.
+- That `of_yes_no` stays valid when its chain barely moves, and that the defaults forget a small table, and nearly nested staircases of up to 1,000 rows. The advice above for a widespread species is tested on a table of about 400 rows.
 - The statistics, the mean and the effect size, against plain sums. The tests include published p-values for the finches and for a survey.
 - That the same random numbers repeat the samples, that the examples above give what they show, and the place and the wording in a `TotalsError` or a `TableError`.

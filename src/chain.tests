@@ -204,6 +204,39 @@ fn has_moved(after: YesNoTable, before: YesNoTable, row: Int) -> Bool {
   false
 }
 
+// Each of `size` species has the core's islands and one of its own. A widespread species has the
+// core and `size` more, and a last species lacks the core, so that its columns aren't full.
+fn is_in_core_table(row: Int, column: Int, size: Int) -> Bool {
+  if row < size { return column < size or column == 2 * size + row }
+  if row == size { column < 2 * size } else { column == 3 * size }
+}
+
+// The core makes every row look free, so the defaults give the widespread species too few trades.
+test "a widespread species among rows with a large core is forgotten, as the README advises" {
+  set_time_limit(120s)
+  is_swapped = each(false, true)
+  size = 400
+  cells = List.filled_by(size + 2, row => List.filled_by(3 * size + 1, column => {
+    Int(is_in_core_table(row, column, size))
+  }))
+
+  area = cells.size * cells[0].size
+  var chain = if is_swapped {
+    Chain.new(YesNoTable.new(List.filled_by(cells[0].size, at => cells.map(row => row[at]))))
+  } else {
+    Chain.new(YesNoTable.new(cells), spacing: area, warm_up: 5 * area)
+  }
+
+  var rng = random.new(34), kept = 0
+  found = chain.next(edit rng).table
+  for island in size..2 * size {
+    kept += Int(if is_swapped { found.has(island, size) } else { found.has(size, island) })
+  }
+
+  // It keeps about half of its own islands, with a standard deviation of 7.
+  expect 170 < kept < 230
+}
+
 test "no row or column stays put, whatever the table's size" {
   size = each(64, 66, 130, 5000)
   is_tall = each(true, false)
