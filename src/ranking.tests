@@ -139,6 +139,31 @@ test "the lady tasting tea gets Fisher's p-value of 17 in 70" {
     == ranking.values
 }
 
+fn x_ln_x(count: Int) -> F64 {
+  if count == 0 { 0.0 } else { F64(count) * F64(count).ln() }
+}
+
+// The G statistic. It subtracts large sums, so a table and its mirror image can round differently.
+fn g_statistic(counts: CountTable) -> F64 {
+  var sum = 0.0
+  for row in counts.cells {
+    for cell in row { sum += x_ln_x(cell) }
+  }
+
+  for total in counts.totals.rows { sum -= x_ln_x(total) }
+  for total in counts.totals.columns { sum -= x_ln_x(total) }
+  2.0 * (sum + x_ln_x(counts.totals.grand_total))
+}
+
+test "the G statistic gets its exact p-value" {
+  set_time_limit(120s)
+  (few, many, exact) = each((491, 536, 0.0521), (301, 335, 0.0642))
+  observed = CountTable.new([[few, many], [many, few]])
+  var rng = random.new(35)
+  ranking = Ranking.of_counts(observed, g_statistic, edit rng, samples: 999_999)
+  expect ranking.p_high().is_near(exact, 0.001)
+}
+
 // Reads the cells as a binary number, so that no two tables are tied.
 fn as_number(cells: [List<Int>]) -> F64 {
   var number = 0.0
