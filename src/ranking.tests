@@ -164,6 +164,29 @@ test "the G statistic gets its exact p-value" {
   expect ranking.p_high().is_near(exact, 0.001)
 }
 
+// How far the first row is from an even split. It's a whole number, so it has no rounding.
+fn imbalance(counts: CountTable) -> F64 { F64((counts.cells[0][0] - counts.cells[0][1]).abs()) }
+
+// With two rows and two equal columns, both statistics put the tables in the same order.
+test "a statistic with rounding ranks a table as an exact one does" (seed: Int) {
+  statistic_is_g = each(true, false)
+  var rng = random.new(seed)
+  halves = [10 + rng.below(1000), 10 + rng.below(1000)]
+  totals = Totals.new(halves.map(half => 2 * half), [halves.sum(), halves.sum()])
+
+  // Near 0, the rounding is too large a part of G for a tolerance, but no such table is remarkable.
+  var observed = CountTable.draw(totals, edit rng).table
+  while g_statistic(observed) < 1.0 { observed = CountTable.draw(totals, edit rng).table }
+
+  var twin = copy rng
+  exact = Ranking.of_counts(observed, imbalance, edit twin, samples: 999)
+  rounded = Ranking.of_counts(observed, counts => {
+    if statistic_is_g { g_statistic(counts) } else { counts.chi_square() }
+  }, edit rng, samples: 999)
+
+  expect (rounded.below, rounded.tied, rounded.above) == (exact.below, exact.tied, exact.above)
+}
+
 // Reads the cells as a binary number, so that no two tables are tied.
 fn as_number(cells: [List<Int>]) -> F64 {
   var number = 0.0
