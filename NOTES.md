@@ -1,7 +1,6 @@
 # Notes
 
 ## Open questions
-- **How close is a tie?** We take one part in 10^12, which falls short of rule 5 for a statistic whose own rounding is larger. On `[[301, 335], [335, 301]]`, G worked out from sums of x ln x loses half of its ties, and gets p = 0.064 in place of 0.071. A wider tolerance would hide real patterns in a statistic with a large constant part, as ours already does for a sum of log factorials of 4 × 10^12 items. The alternative is to let the caller give the tolerance. For now, the README says to round.
 - **Should a few widespread species slow the whole chain?** We raise the spacing until the freest row turns over. A sparse 3,000 by 3,000 table with a few such rows takes 0.2 s a sample, and 7 ms with its rows and columns swapped. We could swap them ourselves, but the spec says that trades are between rows.
 - **Which rows are "responsible" for impossible totals?** Several sets of rows can each be impossible. We name the set that falls furthest short, and the smallest such set. That set is unique, so it doesn't depend on the order of the rows, and rows with equal totals are blamed together.
 - **What are the "random numbers" that the user gives?** We take a `random.Rng`, since the count of numbers that a draw needs isn't known beforehand.

@@ -76,7 +76,7 @@ A `Sample` has a `table` and an `origin`, which is `:independent`, or `:chain(tr
 
 A statistic is any function from a table to an F64. It may fail or be infinite, but the first NaN ends the ranking with `NotANumber`. A `Ranking` has the `observed` value, the sampled `values` (9,999 by default), how many of them are `below`, `tied` and `above`, and their `origin`. It gives `p_low()`, `p_high()`, `p_two_sided()`, `mean()` and `effect_size()`. Ties count against the observed table, and that table counts as one more sample, so a p-value is never 0.
 
-**Ties.** Values within one part in 10^12 of each other are tied. If your statistic subtracts large sums, as the G statistic does, its rounding can be larger than that, which splits ties and makes p-values too small. Round such a statistic, as in `(g * 1e6).round()`.
+**Ties.** Values within one part in 10^10 of each other are tied. If your statistic subtracts large sums, as the G statistic of a very large table does, its rounding can be larger than that, which splits ties and makes p-values too small. Round such a statistic, as in `(g * 1e6).round()`.
 
 **How far to trust a chain.** Neighboring samples resemble each other, and the default `spacing` and `warm_up` are rules of thumb. `Ranking.of_yes_no` doesn't depend on them to be valid, since it uses Besag and Clifford's serial test: too short a spacing can hide a pattern, but doesn't make false alarms more common than the p-value says. `Chain` and `of_yes_no_totals` do depend on them, so raise both and see that your answer stays the same.
 
@@ -106,7 +106,7 @@ These hold for every call that returns, whatever the random numbers are.
 - A ranking has as many values as you asked for, and says rightly whether they came from a chain. Its draws and its chains have the totals that you gave.
 - A ranking of counts makes a fresh draw for each sample. A ranking from totals ranks the observed value that you gave.
 - A yes-or-no ranking makes as many trades for each sample as its `origin` says, which is the `spacing` if you gave one and there's anything to trade. `of_yes_no_totals` also makes the `warm_up` that you gave. That's a count of all its trades, and not of those between each two samples.
-- `below`, `tied` and `above` count the values exactly, with those within one part in 10^12 of the observed one as ties.
+- `below`, `tied` and `above` count the values exactly, with those within one part in 10^10 of the observed one as ties.
 - `p_low()` and `p_high()` count the ties and the observed table against it, so they're never smaller than a count with no tolerance gives. `p_two_sided()` is twice the smaller of them, and at most 1. All three are above 0. Whether they're valid also depends on fair samples, which are only tested.
 
 For all four kinds of ranking, it's only tested that each value is your statistic of the right table, and that a ranking fails only for a NaN, impossible totals or your statistic's own failure.

@@ -13,7 +13,7 @@ const default_samples = 9999
 
 // Values that differ by less than this fraction are tied. Two tables can have the same statistic
 // and round it differently, and missing such ties would make p-values too small.
-const tie_tolerance = 1e-12
+const tie_tolerance = 1e-10
 
 // `below`, `tied` and `above` count the sampled `values` on each side of the observed one.
 pub type Ranking {
@@ -32,8 +32,8 @@ pub type Ranking {
   claim @below <= @values.count(value => value < @observed)
   claim @above <= @values.count(value => value > @observed)
 
-// The two aren't within one part in 10^12 of whichever is nearer to 0.
-spec fn is_apart(a: F64, b: F64) -> Bool { not ((a - b).abs() < 1e-12 * min(a.abs(), b.abs())) }
+// The two aren't within one part in 10^10 of whichever is nearer to 0.
+spec fn is_apart(a: F64, b: F64) -> Bool { not ((a - b).abs() < 1e-10 * min(a.abs(), b.abs())) }
 
 // The statistic was NaN for some table, so there's no saying where that table falls.
 pub data NotANumber {}

@@ -42,9 +42,9 @@ test "values that differ only by rounding are tied, at any scale" {
   expect rank((0.1 + 0.2) * scale, [0.3 * scale, 0.3000001 * scale]).tied == 1
 }
 
-test "values are tied within one part in 10^12, and no further" {
+test "values are tied within one part in 10^10, and no further" {
   observed = each(1.0, -1.0, 489_300.0, 1e-290, -1e290)
-  ranking = rank(observed, [-1.01e-12, -0.99e-12, 0.99e-12, 1.01e-12].map(part => {
+  ranking = rank(observed, [-1.01e-10, -0.99e-10, 0.99e-10, 1.01e-10].map(part => {
     observed * (1.0 + part)
   }))
 
