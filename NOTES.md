@@ -10,7 +10,7 @@
 2. My yes-or-no totals are refused only if no table can meet them, and the rows that are named really can't all be filled.
 3. The samples are fair. A table of counts is as likely as it would be if the column labels were shuffled, and trades can reach every yes-or-no table with my totals, and favor none over another.
 4. A sample from a chain of trades is never passed off as an independent one.
-5. A report never makes my table look more remarkable than it is: ties count against it, and a p-value is never 0.
+5. A report never makes my table look more remarkable than it is: whatever tolerance I give, ties count against it, and a p-value is never 0.
 6. The same random numbers give me the same samples.
 7. Ranking my own yes-or-no table gives valid p-values, however slowly the chain mixes.
 

@@ -68,15 +68,19 @@ Rows and columns are numbered from 0. The same `random.Rng` state gives the same
 | `YesNoTable.new(cells)` | Makes a table from rows of 0 and 1, or fails with a `TableError`. It has `cells()`, `totals`, `has(row, column)`, `shared(row, row)` and `c_score()`. |
 | `YesNoTable.with_totals(totals)` | Builds a table that isn't random, or fails with a `Shortfall`: the `rows` responsible, the yeses `needed` and those `available`. |
 | `Chain.new(start, spacing:, warm_up:)` | Starts a chain of trades between rows. `next(edit rng)` returns each `Sample`. |
-| `Ranking.of_counts(observed, statistic, edit rng, samples:)` | Ranks a table among independent draws. |
-| `Ranking.of_yes_no(observed, statistic, edit rng, samples:, spacing:)` | Ranks a table among samples from a chain that passes through it. |
+| `Ranking.of_counts(observed, statistic, edit rng, samples:, tolerance:)` | Ranks a table among independent draws. |
+| `Ranking.of_yes_no(observed, statistic, edit rng, samples:, spacing:, tolerance:)` | Ranks a table among samples from a chain that passes through it. |
 | `Ranking.of_count_totals`, `Ranking.of_yes_no_totals` | The same, with the totals and the observed statistic's value in place of the table. |
 
 A `Sample` has a `table` and an `origin`, which is `:independent`, or `:chain(trades)` with the number of trades since the sample before.
 
-A statistic is any function from a table to an F64. It may fail or be infinite, but the first NaN ends the ranking with `NotANumber`. A `Ranking` has the `observed` value, the sampled `values` (9,999 by default), how many of them are `below`, `tied` and `above`, and their `origin`. It gives `p_low()`, `p_high()`, `p_two_sided()`, `mean()` and `effect_size()`. Ties count against the observed table, and that table counts as one more sample, so a p-value is never 0.
+A statistic is any function from a table to an F64. It may fail or be infinite, but the first NaN ends the ranking with `NotANumber`. A `Ranking` has the `observed` value, the sampled `values` (9,999 by default), how many of them are `below`, `tied` and `above`, their `origin`, and the `tolerance` for ties. It gives `p_low()`, `p_high()`, `p_two_sided()`, `mean()` and `effect_size()`. Ties count against the observed table, and that table counts as one more sample, so a p-value is never 0.
 
-**Ties.** Values within one part in 10^10 of each other are tied. If your statistic subtracts large sums, as the G statistic of a very large table does, its rounding can be larger than that, which splits ties and makes p-values too small. Round such a statistic, as in `(g * 1e6).round()`.
+**Ties.** Two values are tied if they're equal, or differ by less than one part in 10^10 of whichever is nearer to 0. Each of the four rankings takes another fraction as `tolerance:`, from 0 up to but not including 1. With 0, only equal values are tied, and an infinity is always tied only with itself. The tolerance changes no sample. It also decides whether the samples vary enough to have an effect size. Any other number, or NaN, panics before a sample is drawn, and a literal that's out of range doesn't compile. `Tolerance.of(number)` gives none for those, so use it on a number from outside.
+
+No tolerance suits every statistic:
+- **Rounding that's larger than the tolerance splits ties,** which makes p-values too small. That happens when a statistic subtracts large sums, as G does: a G of about 4 starts to lose ties at some 100,000 items, and a smaller one sooner. Give a larger tolerance, or round the statistic, as in `(g * 1e6).round()`. Only rounding helps a statistic that should be exactly 0.
+- **A large constant part hides a pattern.** By default, 10^11 plus a small count is tied with every sample, so its p-values are 1 and it has no effect size. Leave the constant out, or give a smaller tolerance.
 
 **How far to trust a chain.** Neighboring samples resemble each other, and the default `spacing` and `warm_up` are rules of thumb. `Ranking.of_yes_no` doesn't depend on them to be valid, since it uses Besag and Clifford's serial test: too short a spacing can hide a pattern, but doesn't make false alarms more common than the p-value says. `Chain` and `of_yes_no_totals` do depend on them, so raise both and see that your answer stays the same.
 
@@ -106,8 +110,8 @@ These hold for every call that returns, whatever the random numbers are.
 - A ranking has as many values as you asked for, and says rightly whether they came from a chain. Its draws and its chains have the totals that you gave.
 - A ranking of counts makes a fresh draw for each sample. A ranking from totals ranks the observed value that you gave.
 - A yes-or-no ranking makes as many trades for each sample as its `origin` says, which is the `spacing` if you gave one and there's anything to trade. `of_yes_no_totals` also makes the `warm_up` that you gave. That's a count of all its trades, and not of those between each two samples.
-- `below`, `tied` and `above` count the values exactly, with those within one part in 10^10 of the observed one as ties.
-- `p_low()` and `p_high()` count the ties and the observed table against it, so they're never smaller than a count with no tolerance gives. `p_two_sided()` is twice the smaller of them, and at most 1. All three are above 0. Whether they're valid also depends on fair samples, which are only tested.
+- `below`, `tied` and `above` count the values exactly, with those within the `tolerance` that you gave as ties. The default's size is only tested.
+- Whatever the tolerance, `p_low()` and `p_high()` count the ties and the observed table against it, so they're never smaller than a count with no tolerance gives. `p_two_sided()` is twice the smaller of them, and at most 1. All three are above 0. Whether they're valid also depends on fair samples, which are only tested.
 
 For all four kinds of ranking, it's only tested that each value is your statistic of the right table, and that a ranking fails only for a NaN, impossible totals or your statistic's own failure.
 
@@ -123,5 +127,6 @@ Indexes and sums that the compiler couldn't prove safe are checked too, and woul
 - That chains are fair. Small tables are compared with a list of every possible table, and ones of 600 by 3, 3 by 600 and a sparse 130 by 130 with exact chances. That covers how a trade deals the entries, since the proofs only say that it keeps the totals.
 - That any two rows that can trade may be paired, with the chances given above, so that trades can reach every table.
 - That `of_yes_no` stays valid when its chain barely moves, and that the defaults forget a small table, and nearly nested staircases of up to 1,000 rows. The advice above for a widespread species is tested on a table of about 400 rows.
+- That the default tolerance keeps the ties of chi-square, and of a G of 1 or more, on 2 by 2 tables of up to 4,000 items. That a tolerance changes no sample, and that one outside its range isn't accepted.
 - The statistics, the mean and the effect size, against plain sums. The tests include published p-values for the finches and for a survey.
 - That the same random numbers repeat the samples, that the examples above give what they show, and the place and the wording in a `TotalsError` or a `TableError`.

@@ -26,4 +26,5 @@ pub type Sample<Table: Owned> = sample.Sample<Table>
 pub type Origin = sample.Origin
 
 pub type Ranking = ranking.Ranking
+pub type Tolerance = ranking.Tolerance
 pub type NotANumber = ranking.NotANumber

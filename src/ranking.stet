@@ -11,9 +11,12 @@ import ./yes_no { YesNoTable }
 // With this many samples, a one-sided p-value is a multiple of 0.0001.
 const default_samples = 9999
 
-// Values that differ by less than this fraction are tied. Two tables can have the same statistic
-// and round it differently, and missing such ties would make p-values too small.
-const tie_tolerance = 1e-10
+// Two values are tied if they're equal, or differ by less than this fraction of whichever is nearer
+// to 0. Two tables can have the same statistic and round it differently, and missing such ties
+// would make p-values too small.
+pub type Tolerance = F64 where 0.0 <= it < 1.0
+
+const default_tolerance = 1e-10
 
 // `below`, `tied` and `above` count the sampled `values` on each side of the observed one.
 pub type Ranking {
@@ -23,17 +26,22 @@ pub type Ranking {
   pub readonly tied: Size,
   pub readonly above: Size,
   pub readonly origin: Origin,
+  pub readonly tolerance: Tolerance,
 }
   claim @below + @tied + @above == @values.size
-  claim @below == @values.count(value => value < @observed and is_apart(value, @observed))
-  claim @above == @values.count(value => value > @observed and is_apart(value, @observed))
+  claim @below
+    == @values.count(value => value < @observed and is_apart(value, @observed, @tolerance))
+  claim @above
+    == @values.count(value => value > @observed and is_apart(value, @observed, @tolerance))
 
   // A sample only counts in the observed table's favor if it's strictly less extreme.
   claim @below <= @values.count(value => value < @observed)
   claim @above <= @values.count(value => value > @observed)
 
-// The two aren't within one part in 10^10 of whichever is nearer to 0.
-spec fn is_apart(a: F64, b: F64) -> Bool { not ((a - b).abs() < 1e-10 * min(a.abs(), b.abs())) }
+// The two aren't within this fraction of whichever is nearer to 0.
+spec fn is_apart(a: F64, b: F64, fraction: F64) -> Bool {
+  not ((a - b).abs() < fraction * min(a.abs(), b.abs()))
+}
 
 // The statistic was NaN for some table, so there's no saying where that table falls.
 pub data NotANumber {}
@@ -50,15 +58,24 @@ pub fn Ranking.of_counts<E>(
   statistic: fn(CountTable) -> F64 fails E,
   edit rng: Rng,
   samples: Size = default_samples,
+  tolerance: Tolerance = default_tolerance,
 ) -> Ranking fails E | NotANumber {
   claim if succeeds {
     result.values.size == samples and result.origin == :independent
   }
 
+  claim if succeeds { identical(result.tolerance, tolerance) }
   claim if succeeds { CountTable.draw.calls.size == samples } except [statistic]
   claim before CountTable.draw(drawn, _) { drawn == observed.totals } except [statistic]
 
-  Ranking.of_count_totals(observed.totals, statistic(observed), statistic, edit rng, samples)
+  Ranking.of_count_totals(
+    observed.totals,
+    statistic(observed),
+    statistic,
+    edit rng,
+    samples,
+    tolerance,
+  )
 }
 
 // The same, for when only the table's totals and its statistic are known.
@@ -68,12 +85,14 @@ pub fn Ranking.of_count_totals<E>(
   statistic: fn(CountTable) -> F64 fails E,
   edit rng: Rng,
   samples: Size = default_samples,
+  tolerance: Tolerance = default_tolerance,
 ) -> Ranking fails E | NotANumber {
   claim if succeeds {
     result.values.size == samples and result.origin == :independent
   }
 
   claim if succeeds { identical(result.observed, observed) }
+  claim if succeeds { identical(result.tolerance, tolerance) }
   claim if succeeds { CountTable.draw.calls.size == samples } except [statistic]
   claim before CountTable.draw(drawn, _) { drawn == totals } except [statistic]
 
@@ -83,7 +102,7 @@ pub fn Ranking.of_count_totals<E>(
     values.push(rankable(statistic(CountTable.draw(totals, edit rng).table)))
   }
 
-  Ranking.new(value, values, :independent)
+  Ranking.new(value, values, :independent, tolerance)
 }
 
 // Ranks a yes-or-no table among samples from a chain of trades that passes through it.
@@ -98,8 +117,10 @@ pub fn Ranking.of_yes_no<E>(
   edit rng: Rng,
   samples: Size = default_samples,
   spacing: Spacing? = none,
+  tolerance: Tolerance = default_tolerance,
 ) -> Ranking fails E | NotANumber {
   claim if succeeds { result.values.size == samples and result.origin is :chain(_) }
+  claim if succeeds { identical(result.tolerance, tolerance) }
   claim if succeeds and result.origin is :chain(apart) {
     keeps_spacing(observed.totals, spacing, apart)
   }
@@ -118,7 +139,7 @@ pub fn Ranking.of_yes_no<E>(
   var values = values_along(start, statistic, edit rng, earlier)
   values.reverse()
   values.append(values_along(start, statistic, edit rng, samples - earlier))
-  Ranking.new(value, values, :chain(start.spacing))
+  Ranking.new(value, values, :chain(start.spacing), tolerance)
 }
 
 // The same, for when only the table's totals and its statistic are known. The chain can't pass
@@ -131,8 +152,10 @@ pub fn Ranking.of_yes_no_totals<E>(
   samples: Size = default_samples,
   spacing: Spacing? = none,
   warm_up: Size? = none,
+  tolerance: Tolerance = default_tolerance,
 ) -> Ranking fails E | Shortfall | NotANumber {
   claim if succeeds { result.values.size == samples and result.origin is :chain(_) }
+  claim if succeeds { identical(result.tolerance, tolerance) }
   claim if succeeds { identical(result.observed, observed) }
   claim if succeeds and result.origin is :chain(apart) { keeps_spacing(totals, spacing, apart) }
   claim if succeeds
@@ -147,7 +170,8 @@ pub fn Ranking.of_yes_no_totals<E>(
 
   start = Chain.new(YesNoTable.with_totals(totals), spacing, warm_up)
   value = rankable(observed)
-  Ranking.new(value, values_along(start, statistic, edit rng, samples), :chain(start.spacing))
+  values = values_along(start, statistic, edit rng, samples)
+  Ranking.new(value, values, :chain(start.spacing), tolerance)
 }
 
 // Samples are as far apart as the caller asked, unless these totals leave nothing to trade.
@@ -189,32 +213,40 @@ fn rankable(value: F64) -> F64 fails NotANumber {
   value
 }
 
-fn Ranking.new(observed: F64, take values: List<F64>, origin: Origin) -> Ranking {
+fn Ranking.new(
+  observed: F64,
+  take values: List<F64>,
+  origin: Origin,
+  tolerance: Tolerance,
+) -> Ranking {
   require not observed.is_nan() and values.all(value => not value.is_nan())
   claim identical(result.observed, observed)
     and identical(result.values, old values)
     and result.origin == origin
+    and identical(result.tolerance, tolerance)
 
   var below = 0, tied = 0, above = 0
   for at, value in values {
-    invariant below == values[..at].count(each => each < observed and is_apart(each, observed))
-    invariant above == values[..at].count(each => each > observed and is_apart(each, observed))
+    invariant below
+      == values[..at].count(each => each < observed and is_apart(each, observed, tolerance))
+    invariant above
+      == values[..at].count(each => each > observed and is_apart(each, observed, tolerance))
 
-    if value < observed and not is_near(value, observed) {
+    if value < observed and not is_near(value, observed, tolerance) {
       below += 1
-    } else if value > observed and not is_near(value, observed) {
+    } else if value > observed and not is_near(value, observed, tolerance) {
       above += 1
     } else {
       tied += 1
     }
   }
 
-  Ranking { observed, values, below, tied, above, origin }
+  Ranking { observed, values, below, tied, above, origin, tolerance }
 }
 
 // The comparison is strict so that an infinity is near nothing but itself.
-fn is_near(a: F64, b: F64) -> Bool {
-  a == b or (a - b).abs() < tie_tolerance * min(a.abs(), b.abs())
+fn is_near(a: F64, b: F64, tolerance: Tolerance) -> Bool {
+  a == b or (a - b).abs() < tolerance * min(a.abs(), b.abs())
 }
 
 // The p-value for a statistic at least as high as the observed one.
@@ -268,7 +300,7 @@ pub fn Ranking.mean(self) -> F64? {
 // if those are all tied with each other, or the answer isn't finite.
 pub fn Ranking.effect_size(self) -> F64? {
   mean = try @mean()
-  if @values.all(value => is_near(value, mean)) { return none }
+  if @values.all(value => is_near(value, mean, @tolerance)) { return none }
 
   scale = @safe_scale()
 

@@ -1,8 +1,10 @@
 import random
+import sim
+import tasks
 import ./helpers { diagonal, fits, random_cells, staircase, tables_with }
 
-fn rank(observed: F64, values: [F64]) -> Ranking {
-  Ranking.new(rankable(observed), values.map(value => rankable(value)), :independent)
+fn rank(observed: F64, values: [F64], tolerance: Tolerance = default_tolerance) -> Ranking {
+  Ranking.new(rankable(observed), values.map(value => rankable(value)), :independent, tolerance)
 }
 
 test "ties count against the observed value on both sides" {
@@ -51,14 +53,25 @@ test "values are tied within one part in 10^10, and no further" {
   expect (ranking.below, ranking.tied, ranking.above) == (1, 2, 1)
 }
 
+test "a tolerance is a fraction of the value that's nearer to 0, and its edge isn't a tie" {
+  sign = each(1.0, -1.0)
+  ranking = rank(sign * 6.0, [4.0, 4.001, 8.999, 9.0].map(value => sign * value), 0.5)
+  expect (ranking.below, ranking.tied, ranking.above) == (1, 2, 1)
+}
+
+test "with a tolerance of 0, only equal values are tied" {
+  ranking = rank(0.3, [0.3, 0.1 + 0.2], 0.0)
+  expect (ranking.below, ranking.tied, ranking.above) == (0, 1, 1)
+}
+
 test "only 0 is tied with 0" {
-  ranking = rank(0.0, [-1e-300, -0.0, 0.0, 1e-300])
+  ranking = rank(0.0, [-1e-300, -0.0, 0.0, 1e-300], each(default_tolerance, 0.0, 0.999))
   expect (ranking.below, ranking.tied, ranking.above) == (1, 2, 1)
 }
 
 test "an infinite statistic, such as an odds ratio, is ranked" {
   infinity = F64.infinity()
-  ranking = rank(infinity, [1e308, infinity, -infinity])
+  ranking = rank(infinity, [1e308, infinity, -infinity], each(default_tolerance, 0.0, 0.999))
   expect (ranking.below, ranking.tied, ranking.above) == (2, 1, 0)
   expect ranking.mean() is none and ranking.effect_size() is none
 }
@@ -119,8 +132,15 @@ test "samples that don't vary give no effect size" {
   expect rank(0.3, [0.3, 0.1 + 0.2, 0.3]).effect_size() is none
 }
 
-test "p-values are never smaller than a plain count gives" (observed: F64, values: List<F64>) {
-  ranking = rank(observed, values) catch NotANumber(_) { return }
+test "p-values are never smaller than a plain count gives" (
+  observed: F64,
+  values: List<F64>,
+  tolerance: Tolerance,
+) {
+  ranking = rank(observed, values, each(default_tolerance, tolerance)) catch NotANumber(_) {
+    return
+  }
+
   tables = F64(values.size + 1)
   expect F64(values.count(value => value >= observed) + 1) / tables <= ranking.p_high() <= 1.0
   expect F64(values.count(value => value <= observed) + 1) / tables <= ranking.p_low() <= 1.0
@@ -137,6 +157,17 @@ test "the lady tasting tea gets Fisher's p-value of 17 in 70" {
   expect ranking.observed == 3.0 and ranking.origin == :independent
   expect Ranking.of_count_totals(cups.totals, 3.0, first_cell, edit twin, 40_000).values
     == ranking.values
+}
+
+test "a large constant part hides a pattern, unless the tolerance is smaller" {
+  cups = CountTable.new([[3, 1], [1, 3]])
+  var rng = random.new(36), twin = random.new(36)
+  usual = Ranking.of_counts(cups, counts => 1e11 + first_cell(counts), edit rng)
+  expect usual.tied == 9999 and usual.p_high() == 1.0 and usual.effect_size() is none
+
+  exact = Ranking.of_counts(cups, counts => 1e11 + first_cell(counts), edit twin, tolerance: 0.0)
+  expect exact.values == usual.values and exact.p_high().is_near(17.0 / 70.0, 0.02)
+  expect exact.effect_size() is some(size) and size.is_near(1.32, 0.1)
 }
 
 fn x_ln_x(count: Int) -> F64 {
@@ -403,6 +434,47 @@ test "a ranking goes on until its statistic isn't a number, and no further" (
   // A bad observed value doesn't even cost a warm-up.
   var unused = random.new(seed)
   if bad_call == 0 { expect rng.next() == unused.next() }
+}
+
+// Ranks [[1, 0], [0, 1]] by 100 plus its top left cell.
+fn rank_corner(kind: RankingKind, tolerance: F64, edit rng: Rng) -> Ranking {
+  counts = CountTable.new(diagonal(2))
+  yeses = YesNoTable.new(diagonal(2))
+  match kind {
+    :counts => Ranking.of_counts(counts, count_corner, edit rng, 99, tolerance)
+    :count_totals =>
+      Ranking.of_count_totals(counts.totals, 101.0, count_corner, edit rng, 99, tolerance)
+    :yes_no => Ranking.of_yes_no(yeses, yes_corner, edit rng, 99, tolerance: tolerance)
+    :yes_no_totals =>
+      Ranking.of_yes_no_totals(yeses.totals, 101.0, yes_corner, edit rng, 99, tolerance: tolerance)
+  }
+}
+
+fn count_corner(counts: CountTable) -> F64 { 100.0 + first_cell(counts) }
+fn yes_corner(found: YesNoTable) -> F64 { 100.0 + heads(found) }
+
+test "every kind of ranking ties by the tolerance given, which changes no sample" (seed: Int) {
+  kind = each(RankingKind.all)
+  var rng = random.new(seed), twin = random.new(seed)
+  wide = rank_corner(kind, 0.02, edit rng)
+  expect wide.tied == 99 and wide.effect_size() is none
+
+  narrow = rank_corner(kind, 0.005, edit twin)
+  expect narrow.below == narrow.values.count(value => value == 100.0) and narrow.below > 0
+  expect narrow.tied == narrow.values.count(value => value == 101.0) and narrow.above == 0
+  expect narrow.values == wide.values and rng.next() == twin.next()
+}
+
+test "no kind of ranking accepts a tolerance that isn't from 0 up to 1" {
+  kind = each(RankingKind.all)
+  tolerance = each(-0.1, 1.0, F64.nan(), F64.infinity())
+  expect Tolerance.of(tolerance) is none
+
+  sim.allow_panics(1)
+  expect tasks.isolated(f: () => {
+    var rng = random.new(37)
+    rank_corner(kind, tolerance, edit rng).tied
+  }) fails tasks.StopReport { .. }
 }
 
 data EmptyCorner {}
