@@ -132,6 +132,12 @@ test "samples that don't vary give no effect size" {
   expect rank(0.3, [0.3, 0.1 + 0.2, 0.3]).effect_size() is none
 }
 
+test "samples that aren't tied with each other have an effect size" {
+  ranking = rank(101.0, [100.0, 101.0, 100.0, 101.0], 0.008)
+  expect (ranking.below, ranking.tied) == (2, 2)
+  expect ranking.effect_size() is some(size) and size.is_near(0.866, 0.001)
+}
+
 test "p-values are never smaller than a plain count gives" (
   observed: F64,
   values: List<F64>,
