@@ -138,6 +138,17 @@ test "samples that aren't tied with each other have an effect size" {
   expect ranking.effect_size() is some(size) and size.is_near(0.866, 0.001)
 }
 
+test "there's an effect size just when a ranking would tell two of the samples apart" (
+  offsets: List<u8>,
+  percent: u8,
+) {
+  tolerance = F64(percent % 100) / 100.0
+  base = each(100.0, -400.0, -2.0)
+  values = offsets.map(offset => base + F64(offset))
+  varies = values.any(value => rank(value, values, tolerance).tied < values.size)
+  expect (rank(base, values, tolerance).effect_size() is not none) == varies
+}
+
 test "p-values are never smaller than a plain count gives" (
   observed: F64,
   values: List<F64>,
