@@ -16,7 +16,7 @@
 
 ## Other rules that a user would notice
 - The two-sided p-value is twice the smaller one-sided one, and at most 1.
-- `mean()` is none if there are no samples or one is infinite. `effect_size()` is also none if the samples don't vary, the observed value is infinite, or the answer is too large for a float. It's negative for a value below the mean.
+- `mean()` is none if there are no samples or one is infinite. `effect_size()` is also none if the samples are all tied with each other, the observed value is infinite, or the answer is too large for a float. It's negative for a value below the mean.
 - A trade that changes nothing still counts as a trade.
 - A row is left out of trades if it has only the full columns, or every column that isn't empty. If fewer than two rows remain, the table is the only one with its totals, and each sample is that table, with the origin `:chain(0)`.
 - The default spacing is 5 trades for each row that can trade, or more if one row can trade far more entries than the average. The default warm-up is 20 times that, whatever spacing is given.

@@ -300,7 +300,7 @@ pub fn Ranking.mean(self) -> F64? {
 // if those are all tied with each other, or the answer isn't finite.
 pub fn Ranking.effect_size(self) -> F64? {
   mean = try @mean()
-  if @values.all(value => is_near(value, mean, @tolerance)) { return none }
+  if is_near(try @values.min(), try @values.max(), @tolerance) { return none }
 
   scale = @safe_scale()
 
