@@ -1,9 +1,7 @@
 # Notes
 
 ## Open questions
-- **Should a few widespread species slow the whole chain?** We raise the spacing until the freest row turns over. A sparse 3,000 by 3,000 table with a few such rows takes 0.2 s a sample, and 7 ms with its rows and columns swapped. We could swap them ourselves, but the spec says that trades are between rows.
-- **Which rows are "responsible" for impossible totals?** Several sets of rows can each be impossible. We name the set that falls furthest short, and the smallest such set. That set is unique, so it doesn't depend on the order of the rows, and rows with equal totals are blamed together.
-- **What are the "random numbers" that the user gives?** We take a `random.Rng`, since the count of numbers that a draw needs isn't known beforehand.
+None.
 
 ## Rules that must always hold
 1. Every table that I get has exactly the row and column totals that I gave, and no negative cell.
@@ -22,3 +20,7 @@
 - The default spacing is 5 trades for each row that can trade, or more if one row can trade far more entries than the average. The default warm-up is 20 times that, whatever spacing is given.
 - A chain's first sample counts the warm-up among its trades. A ranking's origin gives just the spacing.
 - A table may have no rows or no columns. `new` can't tell the width of a table with no rows, and takes it as 0.
+- Trades are always between rows, even where a few widespread species make that slower than trading between columns.
+- Several sets of rows can each be impossible. The rows responsible are the smallest set that falls furthest short. That set is unique, so it doesn't depend on the order of the rows, and rows with equal totals are blamed together.
+- The random numbers that a user gives are a `random.Rng`, since the count of numbers that a draw needs isn't known beforehand.
+- A row that's left out of trades is also left out when a partner with the next larger or smaller total is found.
