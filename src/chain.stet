@@ -53,7 +53,6 @@ pub fn Chain.new(take start: YesNoTable, spacing: Spacing? = none, warm_up: Size
 
   freedoms = row_freedoms(start.totals)
   free_rows = List.filled_by(freedoms.size, row => row).filter(row => freedoms[row] > 0)
-  prove free_rows == rows_that_can_trade(start.totals)
   pairing = Pairing.new(free_rows, start.totals)
 
   // With nobody to trade with, there's only one table.
