@@ -76,7 +76,7 @@ A `Sample` has a `table` and an `origin`, which is `:independent`, or `:chain(tr
 
 A statistic is any function from a table to an F64. It may fail or be infinite, but the first NaN ends the ranking with `NotANumber`. A `Ranking` has the `observed` value, the sampled `values` (9,999 by default), how many of them are `below`, `tied` and `above`, their `origin`, and the `tolerance` for ties. It gives `p_low()`, `p_high()`, `p_two_sided()`, `mean()` and `effect_size()`. Ties count against the observed table, and that table counts as one more sample, so a p-value is never 0.
 
-**Ties.** Two values are tied if they're equal, or differ by less than one part in 10^10 of whichever is nearer to 0. Each of the four rankings takes another fraction as `tolerance:`, from 0 up to but not including 1. With 0, only equal values are tied, and an infinity is always tied only with itself. The tolerance changes no sample. It also decides whether the samples vary enough to have an effect size. Any other number, or NaN, panics before a sample is drawn, and a literal that's out of range doesn't compile. `Tolerance.of(number)` gives none for those, so use it on a number from outside.
+**Ties.** Two values are tied if they're equal, or differ by less than one part in 10^10 of whichever is nearer to 0. Each of the four rankings takes another fraction as `tolerance:`, from 0 up to but not including 1. With 0, only equal values are tied, and an infinity is always tied only with itself. The tolerance changes no sample, and samples that are all tied with each other have no effect size. A tolerance outside that range, or NaN, panics before a sample is drawn, and a literal that's out of range doesn't compile. `Tolerance.of(number)` gives none for those, so use it on a number from outside.
 
 No tolerance suits every statistic:
 - **Rounding that's larger than the tolerance splits ties,** which makes p-values too small. That happens when a statistic subtracts large sums, as G does: a G of about 4 starts to lose ties at some 100,000 items, and a smaller one sooner. Give a larger tolerance, or round the statistic, as in `(g * 1e6).round()`. Only rounding helps a statistic that should be exactly 0.
