@@ -11,6 +11,8 @@ None.
 5. A report never makes my table look more remarkable than it is: whatever tolerance I give, ties count against it, and a p-value is never 0.
 6. The same random numbers give me the same samples.
 7. Ranking my own yes-or-no table gives valid p-values, however slowly the chain mixes.
+8. If my table is just a random one, the chance that a scan has any finding on a side is at most the level, however many items I scan and however slowly the chain mixes.
+9. An adjusted p-value is never below the item's own, nor above 1.
 
 ## Other rules that a user would notice
 - The two-sided p-value is twice the smaller one-sided one, and at most 1.
@@ -24,3 +26,8 @@ None.
 - Several sets of rows can each be impossible. The rows responsible are the smallest set that falls furthest short. That set is unique, so it doesn't depend on the order of the rows, and rows with equal totals are blamed together.
 - The random numbers that a user gives are a `random.Rng`, since the count of numbers that a draw needs isn't known beforehand.
 - A row that's left out of trades is also left out when a partner with the next larger or smaller total is found.
+- A scan has the defaults and the samples of a ranking of the same table, and leaves the random numbers as that would, even if it has no items.
+- A scan compares numbers exactly, even those too large for a float. An item's mean and effect size can differ from a ranking's by rounding.
+- A refused list names its first bad entry as it was written, with its place in the list. An entry that's outside the table is refused for that, even if it also pairs a row with itself. A pair that's listed both ways round is repeated.
+- Findings that tie on both p-values are in order of position, whatever order the items were listed in.
+- A level that isn't above 0 and at most 1 is refused by its type, as a bad tolerance is.
