@@ -1,13 +1,15 @@
 // Draws random tables that keep every row and column total, and reports where an observed table
-// falls among them.
+// falls among them, or which of its pairs or cells stand out.
 
 pub module
 
 import ./src/cells
 import ./src/chain
 import ./src/counts
+import ./src/items
 import ./src/ranking
 import ./src/sample
+import ./src/scan
 import ./src/shortfall
 import ./src/totals
 import ./src/yes_no
@@ -28,3 +30,7 @@ pub type Origin = sample.Origin
 pub type Ranking = ranking.Ranking
 pub type Tolerance = ranking.Tolerance
 pub type NotANumber = ranking.NotANumber
+
+pub type Scan = scan.Scan
+pub type Item = scan.Item
+pub type Position = items.Position

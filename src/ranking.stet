@@ -9,7 +9,7 @@ import ./totals { Totals }
 import ./yes_no { YesNoTable }
 
 // With this many samples, a one-sided p-value is a multiple of 0.0001.
-const default_samples = 9999
+internal const default_samples = 9999
 
 // Two values are tied if they're equal, or differ by less than this fraction of whichever is nearer
 // to 0. Two tables can have the same statistic and round it differently, and missing such ties

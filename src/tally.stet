@@ -1,0 +1,36 @@
+// Where one item's number falls among its numbers in the samples. A scan has too many of those to
+// keep, so they're added up as they come.
+
+internal type Tally {
+  internal readonly observed: Int,
+  internal readonly samples: Size = 0,
+  internal readonly below: Size = 0,
+  internal readonly above: Size = 0,
+  // The sums are of distances from the first sample, so that large numbers lose no precision.
+  base: Int = 0,
+  sum: F64 = 0.0,
+  sum_of_squares: F64 = 0.0,
+}
+
+internal fn Tally.new(observed: Int) -> Tally { Tally { observed } }
+
+internal fn Tally.add(edit self, number: Int) {
+  if @samples == 0 { @base = number }
+  @samples += 1
+  @below += Int(number < @observed)
+  @above += Int(number > @observed)
+  offset = F64(number - @base)
+  @sum += offset
+  @sum_of_squares += offset * offset
+}
+
+internal fn Tally.mean(self) -> F64? {
+  if @samples == 0 { none } else { F64(@base) + @sum / F64(@samples) }
+}
+
+internal fn Tally.effect_size(self) -> F64? {
+  if @sum_of_squares == 0.0 { return none }
+  mean_offset = @sum / F64(@samples)
+  variance = (@sum_of_squares - @sum * mean_offset) / F64(@samples - 1)
+  (F64(@observed - @base) - mean_offset) / variance.sqrt()
+}
