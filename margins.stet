@@ -34,3 +34,5 @@ pub type NotANumber = ranking.NotANumber
 pub type Scan = scan.Scan
 pub type Item = scan.Item
 pub type Position = items.Position
+pub type ItemError = items.ItemError
+pub type ItemProblem = items.ItemProblem

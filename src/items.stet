@@ -3,7 +3,53 @@
 // A pair's two rows, with the smaller first, or a cell's row and column.
 pub type Position = (Int, Int)
 
-internal fn all_pairs(rows: Size) -> List<Position> {
+// The first entry of a list that can't be scanned, as it was written, and its place in that list.
+pub data ItemError { at: Int, entry: (Int, Int), problem: ItemProblem }
+
+pub type ItemProblem = outside_table | same_row | repeated
+
+ItemError is Shown {
+  fn text(self) -> Text {
+    why = match @problem {
+      :outside_table => "is outside the table"
+      :same_row => "pairs a row with itself"
+      :repeated => "repeats an earlier item"
+    }
+
+    "entry {@at} of the list, {@entry}, {why}"
+  }
+}
+
+// Returns the pairs that are listed, or all of them if there's no list.
+internal fn pairs_to_scan(rows: Size, listed: [(Int, Int)]?) -> List<Position> fails ItemError {
+  entries = listed else return all_pairs(rows)
+  var pairs = List<Position>(), seen = Set<Position>()
+  for at, entry in entries {
+    pair = (min(entry.0, entry.1), max(entry.0, entry.1))
+    if pair.0 < 0 or pair.1 >= rows { fail ItemError { at, entry, problem: :outside_table } }
+    if pair.0 == pair.1 { fail ItemError { at, entry, problem: :same_row } }
+    if not seen.add(pair) { fail ItemError { at, entry, problem: :repeated } }
+    pairs.push(pair)
+  }
+
+  pairs
+}
+
+// Returns the cells that are listed, or all of them if there's no list.
+internal fn cells_to_scan(rows: Size, columns: Size, listed: [(Int, Int)]?) -> List<Position>
+    fails ItemError {
+  entries = listed else return all_cells(rows, columns)
+  var seen = Set<Position>()
+  for at, entry in entries {
+    is_inside = 0 <= entry.0 < rows and 0 <= entry.1 < columns
+    if not is_inside { fail ItemError { at, entry, problem: :outside_table } }
+    if not seen.add(entry) { fail ItemError { at, entry, problem: :repeated } }
+  }
+
+  entries
+}
+
+fn all_pairs(rows: Size) -> List<Position> {
   var pairs = List<Position>()
   for first in 0..rows {
     for second in first + 1..rows { pairs.push((first, second)) }
@@ -12,7 +58,7 @@ internal fn all_pairs(rows: Size) -> List<Position> {
   pairs
 }
 
-internal fn all_cells(rows: Size, columns: Size) -> List<Position> {
+fn all_cells(rows: Size, columns: Size) -> List<Position> {
   var cells = List<Position>()
   for row in 0..rows {
     for column in 0..columns { cells.push((row, column)) }

@@ -3,7 +3,7 @@
 import random { Rng }
 import ./chain { Chain, Spacing }
 import ./counts { CountTable }
-import ./items { Position, all_cells, all_pairs }
+import ./items { ItemError, Position, cells_to_scan, pairs_to_scan }
 import ./ranking { default_samples }
 import ./sample { Origin }
 import ./sampler { Sampler }
@@ -28,25 +28,29 @@ pub type Item {
   deviations_above_mean: F64?,
 }
 
-// Scans the cells of a table of counts, among the draws that `Ranking.of_counts` would make.
+// Scans the cells of a table of counts, among the draws that `Ranking.of_counts` would make. It
+// scans the `items` in the order given, or else every cell.
 pub fn Scan.of_counts(
   observed: CountTable,
   edit rng: Rng,
   samples: Size = default_samples,
-) -> Scan {
-  positions = all_cells(observed.totals.rows.size, observed.totals.columns.size)
+  items: [(Int, Int)]? = none,
+) -> Scan fails ItemError {
+  positions = cells_to_scan(observed.totals.rows.size, observed.totals.columns.size, items)
   Scan.new(:counts(observed), positions, samples, edit rng)
 }
 
 // Scans the pairs of rows of a yes-or-no table, among the samples that `Ranking.of_yes_no` would
-// take. As there, the p-values are valid however slowly the chain mixes.
+// take. As there, the p-values are valid however slowly the chain mixes. It scans the `items` in
+// the order given, or else every pair.
 pub fn Scan.of_yes_no(
   observed: YesNoTable,
   edit rng: Rng,
   samples: Size = default_samples,
   spacing: Spacing? = none,
-) -> Scan {
-  positions = all_pairs(observed.totals.rows.size)
+  items: [(Int, Int)]? = none,
+) -> Scan fails ItemError {
+  positions = pairs_to_scan(observed.totals.rows.size, items)
   Scan.new(:yes_no(Chain.new(observed, spacing, warm_up: 0)), positions, samples, edit rng)
 }
 

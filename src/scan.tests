@@ -114,3 +114,75 @@ test "a scan may have no items" {
   expect Scan.of_yes_no(YesNoTable.new([]), edit rng).items.is_empty()
   expect Scan.of_counts(CountTable.new([[], []]), edit rng).items.is_empty()
 }
+
+test "listed items are scanned in the order given, and a pair may be either way round" {
+  var rng = random.new(2027)
+  scan = Scan.of_yes_no(five_species(), edit rng, items: [(0, 2), (1, 0)])
+  expect positions_of(scan.items) == [(0, 2), (0, 1)]
+  pair = scan.items[1]
+  expect (pair.number, pair.below, pair.tied, pair.above) == (0, 0, 550, 9449)
+
+  cells = Scan.of_counts(three_by_three(), edit rng, 9, [(2, 2), (0, 1), (1, 0)]).items
+  expect positions_of(cells) == [(2, 2), (0, 1), (1, 0)]
+  expect cells.map(cell => cell.number) == [19, 6, 9]
+}
+
+test "an empty list gives no items, and uses the random numbers as a ranking does" {
+  var rng = random.new(43), twin = random.new(43)
+  expect Scan.of_yes_no(five_species(), edit rng, samples: 9, items: []).items.is_empty()
+  expect Scan.of_counts(three_by_three(), edit rng, samples: 9, items: []).items.is_empty()
+
+  _ = Ranking.of_yes_no(five_species(), _ => 0.0, edit twin, samples: 9)
+  _ = Ranking.of_counts(three_by_three(), _ => 0.0, edit twin, samples: 9)
+  expect rng.next() == twin.next()
+}
+
+fn pairs_refusal(items: [(Int, Int)]) -> Text {
+  var rng = random.new(44), unused = random.new(44)
+  _ = Scan.of_yes_no(five_species(), edit rng, items: items) catch e {
+    expect rng.next() == unused.next()
+    return "{e}"
+  }
+
+  "accepted"
+}
+
+test pairs_refusal {
+  [(0, 1), (2, 2)]         => "entry 1 of the list, (2, 2), pairs a row with itself"
+  [(0, 5)]                 => "entry 0 of the list, (0, 5), is outside the table"
+  [(5, 0)]                 => "entry 0 of the list, (5, 0), is outside the table"
+  [(-1, 0)]                => "entry 0 of the list, (-1, 0), is outside the table"
+  [(5, 5)]                 => "entry 0 of the list, (5, 5), is outside the table"
+  [(0, 1), (1, 0)]         => "entry 1 of the list, (1, 0), repeats an earlier item"
+  [(3, 4), (3, 4), (9, 0)] => "entry 1 of the list, (3, 4), repeats an earlier item"
+  [(4, 0), (0, 3)]         => "accepted"
+}
+
+fn cells_refusal(items: [(Int, Int)]) -> Text {
+  var rng = random.new(45), unused = random.new(45)
+  _ = Scan.of_counts(three_by_three(), edit rng, items: items) catch e {
+    expect rng.next() == unused.next()
+    return "{e}"
+  }
+
+  "accepted"
+}
+
+test cells_refusal {
+  [(0, 1), (1, 0), (2, 2)] => "accepted"
+  [(0, 3)]                 => "entry 0 of the list, (0, 3), is outside the table"
+  [(3, 0)]                 => "entry 0 of the list, (3, 0), is outside the table"
+  [(0, -1), (-1, 0)]       => "entry 0 of the list, (0, -1), is outside the table"
+  [(1, 1), (1, 1)]         => "entry 1 of the list, (1, 1), repeats an earlier item"
+}
+
+test "a cell's row and column each have their own limit" {
+  wide = CountTable.new([[1, 2, 3], [4, 5, 6]])
+  var rng = random.new(46)
+  expect Scan.of_counts(wide, edit rng, 9, [(1, 2)]).items[0].number == 6
+  expect Scan.of_counts(wide, edit rng, 9, [(2, 1)]) fails ItemError {
+    at: 0,
+    entry: (2, 1),
+    problem: :outside_table,
+  }
+}
