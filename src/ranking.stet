@@ -245,7 +245,7 @@ fn Ranking.new(
 }
 
 // The comparison is strict so that an infinity is near nothing but itself.
-fn is_near(a: F64, b: F64, tolerance: Tolerance) -> Bool {
+internal fn is_near(a: F64, b: F64, tolerance: Tolerance) -> Bool {
   a == b or (a - b).abs() < tolerance * min(a.abs(), b.abs())
 }
 

@@ -1,0 +1,23 @@
+// How extreme a number is on one side, on a scale that a scan's items all share.
+
+import ./ranking { is_near }
+
+// A smaller `rarity` is more extreme. Between equal ones, so is a larger `distance`, which is in
+// standard deviations from the mean toward that side.
+internal data Extremeness { rarity: Int, distance: F64 }
+
+// Two pools can give the same distance and round it differently, and missing such ties would make
+// adjusted p-values too small.
+const distance_tolerance = 1e-10
+
+internal fn Extremeness.is_at_least(self, other: Extremeness) -> Bool {
+  if @rarity != other.rarity { return @rarity < other.rarity }
+  @distance > other.distance or is_near(@distance, other.distance, distance_tolerance)
+}
+
+// A key that sorts the most extreme first. It has no tolerance, since near ties can't be sorted.
+internal fn Extremeness.order(self) -> (Int, F64) { (@rarity, -@distance) }
+
+internal fn more_extreme(one: Extremeness, other: Extremeness) -> Extremeness {
+  if other.order() < one.order() { other } else { one }
+}

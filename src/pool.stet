@@ -1,0 +1,51 @@
+// The numbers that a group of alike items have in all the tables, which say how extreme each is.
+
+import math { ExactSum }
+import ./extremeness { Extremeness }
+
+internal type Pool {
+  items: Int,
+  numbers: List<Int>,  // These are the different numbers, in ascending order.
+  before: List<Int>,   // This counts the numbers below each of those, and then all of them.
+  // The mean's distance above the lowest number, and the standard deviation. Both are multiplied by
+  // the count of numbers, so that a distance from the mean is exact, however large the numbers are.
+  scaled_mean: i128,
+  scaled_deviation: F64,
+}
+
+// `seen` says how many times each number came up among that many `items`. It can't be empty.
+internal fn Pool.new(items: Int, seen: Map<Int, Int>) -> Pool {
+  numbers = seen.keys().sorted()
+  var before: List<Int> = [0], count = 0, scaled_mean: i128 = 0
+  for number in numbers {
+    times = seen[number]
+    count += times
+    before.push(count)
+    scaled_mean += i128(number - numbers[0]) * times
+  }
+
+  var squares = ExactSum.new()
+  for number, times in seen {
+    squares.add(F64(times) * F64(i128(number - numbers[0]) * count - scaled_mean).powi(2))
+  }
+
+  scaled_deviation = (squares.value() / F64(count)).sqrt()
+  Pool { items, numbers, before, scaled_mean, scaled_deviation }
+}
+
+internal fn Pool.low_side(self, number: Int) -> Extremeness {
+  as_low = @before[@numbers.partition_point(other => other <= number)]
+  Extremeness { rarity: as_low.ceil_div(@items), distance: -@deviations_above_mean(number) }
+}
+
+internal fn Pool.high_side(self, number: Int) -> Extremeness {
+  as_high = @count() - @before[@numbers.partition_point(other => other < number)]
+  Extremeness { rarity: as_high.ceil_div(@items), distance: @deviations_above_mean(number) }
+}
+
+fn Pool.count(self) -> Int { @before[@numbers.size] }
+
+fn Pool.deviations_above_mean(self, number: Int) -> F64 {
+  if @numbers.size == 1 { return 0.0 }
+  F64(i128(number - @numbers[0]) * @count() - @scaled_mean) / @scaled_deviation
+}
