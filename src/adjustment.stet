@@ -1,0 +1,94 @@
+// Allows for how many items a scan tried, by comparing each item with the most extreme one in every
+// table, as in Westfall and Young (1993). This treats the observed table just as it does a sample,
+// and that's what makes the adjusted p-values valid.
+//
+// The tables are shown twice: first to a Census, which fills the pools, and then to its Peaks.
+
+import ./extremeness { Extremeness, more_extreme }
+import ./pool { Pool }
+
+// Items that are alike, by their places in the scan, and how often they've had each number.
+type Group { members: List<Int>, seen: Map<Int, Int> }
+
+internal type Census { groups: List<Group> }
+
+// Takes each item's two totals.
+internal fn Census.new(totals: [(Int, Int)]) -> Census {
+  alike = List.filled_by(totals.size, at => at).group_by(at => {
+    (min(totals[at].0, totals[at].1), max(totals[at].0, totals[at].1))
+  })
+
+  Census { groups: alike.map((_, members) => Group { members, seen: Map() }) }
+}
+
+// Takes each item's number in one table.
+internal fn Census.add(edit self, numbers: [Int]) {
+  for edit group in @groups {
+    for member in group.members { group.seen.increment(numbers[member]) }
+  }
+}
+
+// Each table's most extreme number, on each side.
+internal type Peaks {
+  pools: List<(List<Int>, Pool)>,  // Each is beside its members.
+  low: List<Extremeness> = [],
+  high: List<Extremeness> = [],
+}
+
+// The census has to have seen at least one table.
+internal fn Census.finish(take self) -> Peaks {
+  var pools = List<(List<Int>, Pool)>()
+  for group in take @groups {
+    pools.push((group.members, Pool.new(group.members.size, group.seen)))
+  }
+
+  Peaks { pools }
+}
+
+// Takes each item's number in one of the tables that the census saw.
+internal fn Peaks.add(edit self, numbers: [Int]) {
+  var low = Extremeness { rarity: Int.max_value(), distance: 0.0 }, high = low
+  for (members, pool) in @pools {
+    // Within a pool, only the lowest and the highest number can be the most extreme.
+    var lowest = Int.max_value(), highest = 0
+    for member in members {
+      lowest = min(lowest, numbers[member])
+      highest = max(highest, numbers[member])
+    }
+
+    low = more_extreme(low, pool.low_side(lowest))
+    high = more_extreme(high, pool.high_side(highest))
+  }
+
+  @low.push(low)
+  @high.push(high)
+}
+
+// On each side, how many tables have an item that's at least as extreme as some number.
+internal data Rivals { low: Int, high: Int, two_sided: Int }
+
+// Takes each item's number in one of the tables, and returns each item's rivals.
+internal fn Peaks.rivals(self, numbers: [Int]) -> List<Rivals> {
+  lows = most_extreme_first(@low)
+  highs = most_extreme_first(@high)
+  both = most_extreme_first(List.filled_by(@low.size, at => more_extreme(@low[at], @high[at])))
+
+  var rivals = List.filled(numbers.size, Rivals { low: 0, high: 0, two_sided: 0 })
+  for (members, pool) in @pools {
+    for member in members {
+      low = pool.low_side(numbers[member])
+      high = pool.high_side(numbers[member])
+      rivals[member] = Rivals {
+        low: lows.partition_point(peak => peak.is_at_least(low)),
+        high: highs.partition_point(peak => peak.is_at_least(high)),
+        two_sided: both.partition_point(peak => peak.is_at_least(more_extreme(low, high))),
+      }
+    }
+  }
+
+  rivals
+}
+
+fn most_extreme_first(peaks: [Extremeness]) -> List<Extremeness> {
+  peaks.sorted_by(peak => peak.order())
+}
