@@ -24,6 +24,14 @@ internal fn Sampler.observed_numbers(self, positions: [Position]) -> List<Int> {
   }
 }
 
+// An item's two totals.
+internal fn Sampler.totals_at(self, position: Position) -> (Int, Int) {
+  match self {
+    :counts(observed) => (observed.totals.rows[position.0], observed.totals.columns[position.1])
+    :yes_no(start) => (start.table.totals.rows[position.0], start.table.totals.rows[position.1])
+  }
+}
+
 // Passes each sample's numbers to `visit`. This has to use the random numbers just as
 // `Ranking.of_counts` and `Ranking.of_yes_no` do, and the latter says why a chain is run twice.
 internal fn Sampler.each_sample(

@@ -1,6 +1,7 @@
 // Judges many pairs or cells of one table against one set of samples.
 
 import random { Rng }
+import ./adjustment { Census, Rivals }
 import ./chain { Chain, Spacing }
 import ./counts { CountTable }
 import ./items { ItemError, Position, cells_to_scan, pairs_to_scan }
@@ -26,6 +27,7 @@ pub type Item {
   pub readonly above: Size,
   mean_of_samples: F64?,
   deviations_above_mean: F64?,
+  rivals: Rivals,
 }
 
 // Scans the cells of a table of counts, among the draws that `Ranking.of_counts` would make. It
@@ -54,13 +56,26 @@ pub fn Scan.of_yes_no(
   Scan.new(:yes_no(Chain.new(observed, spacing, warm_up: 0)), positions, samples, edit rng)
 }
 
+// No table's most extreme item is known until the pools are full. Keeping every sample until then
+// would take far too much memory, so the same samples are made twice.
 fn Scan.new(sampler: Sampler, positions: [Position], samples: Size, edit rng: Rng) -> Scan {
-  var tallies = sampler.observed_numbers(positions).map(number => Tally.new(number))
+  observed = sampler.observed_numbers(positions)
+  var replay = copy rng
+
+  var tallies = observed.map(number => Tally.new(number))
+  var census = Census.new(positions.map(position => sampler.totals_at(position)))
+  census.add(observed)
   sampler.each_sample(positions, samples, edit rng, numbers => {
     for at, number in numbers { tallies[at].add(number) }
+    census.add(numbers)
   })
 
-  items = List.filled_by(positions.size, at => Item.new(positions[at], tallies[at]))
+  var peaks = census.finish()
+  peaks.add(observed)
+  sampler.each_sample(positions, samples, edit replay, numbers => peaks.add(numbers))
+
+  rivals = peaks.rivals(observed)
+  items = List.filled_by(positions.size, at => Item.new(positions[at], tallies[at], rivals[at]))
   Scan { items, samples, origin: sampler.origin() }
 }
 
@@ -70,7 +85,12 @@ Scan is Shown {
   }
 }
 
-fn Item.new(position: Position, tally: Tally) -> Item {
+fn Item.new(position: Position, tally: Tally, rivals: Rivals) -> Item {
+  // A table in which this item is as far out is a rival, so no adjusted p-value is below its own.
+  require tally.samples - tally.above + 1 <= rivals.low <= tally.samples + 1
+  require tally.samples - tally.below + 1 <= rivals.high <= tally.samples + 1
+  require rivals.two_sided <= tally.samples + 1
+
   Item {
     position,
     number: tally.observed,
@@ -79,6 +99,7 @@ fn Item.new(position: Position, tally: Tally) -> Item {
     above: tally.above,
     mean_of_samples: tally.mean(),
     deviations_above_mean: tally.effect_size(),
+    rivals,
   }
 }
 
@@ -90,6 +111,18 @@ pub fn Item.p_high(self) -> F64 { @share_of_tables(@above + @tied + 1) }
 
 // Twice the smaller of the item's own one-sided p-values, and at most 1.
 pub fn Item.p_two_sided(self) -> F64 { min(1.0, 2.0 * min(@p_low(), @p_high())) }
+
+// The share of the tables in which some scanned item is at least as extreme on the low side.
+pub fn Item.adjusted_low(self) -> F64 { @share_of_tables(@rivals.low) }
+
+// The share of the tables in which some scanned item is at least as extreme on the high side.
+pub fn Item.adjusted_high(self) -> F64 { @share_of_tables(@rivals.high) }
+
+// The same with each number on its more extreme side, or the item's own two-sided p-value if that's
+// larger.
+pub fn Item.adjusted_two_sided(self) -> F64 {
+  max(@share_of_tables(@rivals.two_sided), @p_two_sided())
+}
 
 // The tables are the samples and the observed one.
 fn Item.share_of_tables(self, tables: Int) -> F64 { F64(tables) / F64(@below + @tied + @above + 1) }

@@ -1,3 +1,4 @@
+import math
 import random
 import ./helpers { random_cells }
 import ./ranking { Ranking }
@@ -185,4 +186,121 @@ test "a cell's row and column each have their own limit" {
     entry: (2, 1),
     problem: :outside_table,
   }
+}
+
+// In 41.4% of the 869,590 tables with these totals, some pair shares nothing.
+test "a pair that shares nothing isn't remarkable among ten pairs" {
+  var rng = random.new(2027)
+  scan = Scan.of_yes_no(five_species(), edit rng)
+  expect scan.items[0].adjusted_low().is_near(0.414, 0.025)
+  expect scan.items[9].adjusted_low().is_near(0.414, 0.025)
+}
+
+test "only the listed items count against each other" {
+  var rng = random.new(2027), twin = random.new(2027)
+  alone = Scan.of_yes_no(five_species(), edit rng, items: [(1, 0)]).items
+  expect positions_of(alone) == [(0, 1)]
+  expect (alone[0].below, alone[0].tied, alone[0].above) == (0, 550, 9449)
+  expect alone[0].adjusted_low() == 0.0551 and alone[0].p_low() == 0.0551
+
+  two = Scan.of_yes_no(five_species(), edit twin, items: [(0, 2), (0, 1)]).items
+  expect two[1].adjusted_low().is_near(0.102, 0.015)
+}
+
+test "each of the tea taster's cells has a rival in the opposite result" {
+  var rng = random.new(47)
+  cell = Scan.of_counts(CountTable.new([[3, 1], [1, 3]]), edit rng).items[0]
+  expect cell.p_high().is_near(17.0 / 70.0, 0.02)
+  expect cell.adjusted_high().is_near(34.0 / 70.0, 0.04)
+  expect cell.adjusted_two_sided().is_near(34.0 / 70.0, 0.04)
+}
+
+// A slow model of the adjusted p-values, from the ticket's words. It keeps every number.
+data ModelItem { totals: (Int, Int), numbers: List<F64> }  // The observed number comes first.
+data Score { rarity: F64, distance: F64 }
+
+// `sign` is 1 for the low side, and -1 for the high side.
+fn score_in(pool: [F64], items: Int, number: F64, sign: F64) -> Score {
+  size = F64(pool.size)
+  mean = math.sum(pool) / size
+  variance = math.sum_of(pool, other => (other - mean).powi(2)) / size
+  Score {
+    rarity: (F64(pool.count(other => sign * other <= sign * number)) / F64(items)).ceil(),
+    distance: if variance == 0.0 { 0.0 } else { sign * (mean - number) / variance.sqrt() },
+  }
+}
+
+fn is_as_extreme(one: Score, other: Score) -> Bool {
+  margin = 1e-10 * other.distance.abs()
+  one.rarity < other.rarity
+    or (one.rarity == other.rarity and one.distance >= other.distance - margin)
+}
+
+// Returns each item's share of the tables, where each number takes the most extreme of these sides.
+fn model_shares(items: [ModelItem], signs: [F64]) -> List<F64> {
+  scores = items.map(item => {
+    (one, other) = item.totals
+    alike = items.filter(peer => peer.totals == (one, other) or peer.totals == (other, one))
+    pool = alike.flat_map(peer => peer.numbers)
+    item.numbers.map(number => {
+      sides = signs.map(sign => score_in(pool, alike.size, number, sign))
+      if is_as_extreme(sides[0], sides[sides.size - 1]) { sides[0] } else { sides[1] }
+    })
+  })
+
+  scores.map(own => {
+    tables = List.filled_by(own.size, at => at)
+    rivals = tables.count(at => scores.any(other => is_as_extreme(other[at], own[0])))
+    F64(rivals) / F64(tables.size)
+  })
+}
+
+fn expect_as_modeled(scan: Scan, model: [ModelItem]) {
+  expect scan.items.map(item => item.adjusted_low()) == model_shares(model, [1.0])
+  expect scan.items.map(item => item.adjusted_high()) == model_shares(model, [-1.0])
+  for at, share in model_shares(model, [1.0, -1.0]) {
+    expect scan.items[at].adjusted_two_sided() == max(share, scan.items[at].p_two_sided())
+  }
+}
+
+// Half of the time this is every item, and otherwise some of them in any order.
+fn random_list(everything: Scan, edit rng: Rng) -> List<Position> {
+  var positions = positions_of(everything.items)
+  if rng.chance(0.5) { return positions }
+  rng.shuffle(edit positions)
+  positions[..rng.below(positions.size + 1)]
+}
+
+test "pairs get the adjusted p-values that the model gives" (seed: Int) {
+  spacing: Spacing? = each(none, 1)
+  var rng = random.new(seed)
+  observed = YesNoTable.new(random_cells(rng.below(8), rng.below(14), edit rng))
+  pairs = random_list(Scan.of_yes_no(observed, edit rng, 0), edit rng)
+  samples = rng.below(30)
+  model = pairs.map(((first, second)) => {
+    var twin = copy rng
+    alone = Ranking.of_yes_no(observed, found => {
+      F64(found.shared(first, second))
+    }, edit twin, samples, spacing)
+
+    totals = (observed.totals.rows[first], observed.totals.rows[second])
+    ModelItem { totals, numbers: [alone.observed] + alone.values }
+  })
+
+  expect_as_modeled(Scan.of_yes_no(observed, edit rng, samples, spacing, pairs), model)
+}
+
+test "cells get the adjusted p-values that the model gives" (seed: Int) {
+  var rng = random.new(seed)
+  observed = random_counts(rng.below(5), rng.below(5), each(2, 9, 10_000), edit rng)
+  cells = random_list(Scan.of_counts(observed, edit rng, 0), edit rng)
+  samples = rng.below(30)
+  model = cells.map(((row, column)) => {
+    var twin = copy rng
+    alone = Ranking.of_counts(observed, drawn => F64(drawn.cells[row][column]), edit twin, samples)
+    totals = (observed.totals.rows[row], observed.totals.columns[column])
+    ModelItem { totals, numbers: [alone.observed] + alone.values }
+  })
+
+  expect_as_modeled(Scan.of_counts(observed, edit rng, samples, cells), model)
 }
