@@ -5,10 +5,11 @@
 // The tables are shown twice: first to a Census, which fills the pools, and then to its Peaks.
 
 import ./extremeness { Extremeness, more_extreme }
+import ./histogram { Histogram }
 import ./pool { Pool }
 
 // Items that are alike, by their places in the scan, and how often they've had each number.
-type Group { members: List<Int>, seen: Map<Int, Int> }
+type Group { members: List<Int>, seen: Histogram }
 
 internal type Census { groups: List<Group> }
 
@@ -18,13 +19,13 @@ internal fn Census.new(totals: [(Int, Int)]) -> Census {
     (min(totals[at].0, totals[at].1), max(totals[at].0, totals[at].1))
   })
 
-  Census { groups: alike.map((_, members) => Group { members, seen: Map() }) }
+  Census { groups: alike.map((_, members) => Group { members, seen: Histogram.new() }) }
 }
 
 // Takes each item's number in one table.
 internal fn Census.add(edit self, numbers: [Int]) {
   for edit group in @groups {
-    for member in group.members { group.seen.increment(numbers[member]) }
+    for member in group.members { group.seen.add(numbers[member]) }
   }
 }
 

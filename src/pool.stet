@@ -2,6 +2,7 @@
 
 import math { ExactSum }
 import ./extremeness { Extremeness }
+import ./histogram { Histogram }
 
 internal type Pool {
   items: Int,
@@ -14,18 +15,18 @@ internal type Pool {
 }
 
 // `seen` says how many times each number came up among that many `items`. It can't be empty.
-internal fn Pool.new(items: Int, seen: Map<Int, Int>) -> Pool {
-  numbers = seen.keys().sorted()
+internal fn Pool.new(items: Int, seen: Histogram) -> Pool {
+  entries = seen.entries()
+  numbers = entries.map(entry => entry.0)
   var before: List<Int> = [0], count = 0, scaled_mean: i128 = 0
-  for number in numbers {
-    times = seen[number]
+  for (number, times) in entries {
     count += times
     before.push(count)
     scaled_mean += i128(number - numbers[0]) * times
   }
 
   var squares = ExactSum.new()
-  for number, times in seen {
+  for (number, times) in entries {
     squares.add(F64(times) * F64(i128(number - numbers[0]) * count - scaled_mean).powi(2))
   }
 

@@ -1,6 +1,6 @@
 fn pool_of(items: Int, numbers: [Int]) -> Pool {
-  var seen = Map<Int, Int>()
-  for number in numbers { seen.increment(number) }
+  var seen = Histogram.new()
+  for number in numbers { seen.add(number) }
   Pool.new(items, seen)
 }
 
