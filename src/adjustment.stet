@@ -29,36 +29,43 @@ internal fn Census.add(edit self, numbers: [Int]) {
   }
 }
 
+// A group whose census is over.
+type PooledGroup { members: List<Int>, pool: Pool, utmost: Extremeness }
+
 // Each table's most extreme number, on each side.
 internal type Peaks {
-  pools: List<(List<Int>, Pool)>,  // Each is beside its members.
+  groups: List<PooledGroup>,
   low: List<Extremeness> = [],
   high: List<Extremeness> = [],
 }
 
 // The census has to have seen at least one table.
 internal fn Census.finish(take self) -> Peaks {
-  var pools = List<(List<Int>, Pool)>()
+  var groups = List<PooledGroup>()
   for group in take @groups {
-    pools.push((group.members, Pool.new(group.members.size, group.seen)))
+    pool = Pool.new(group.members.size, group.seen)
+    groups.push(PooledGroup { members: group.members, utmost: pool.utmost(), pool })
   }
 
-  Peaks { pools }
+  Peaks { groups }
 }
 
 // Takes each item's number in one of the tables that the census saw.
 internal fn Peaks.add(edit self, numbers: [Int]) {
   var low = Extremeness { rarity: Int.max_value(), distance: 0.0 }, high = low
-  for (members, pool) in @pools {
+  for group in @groups {
+    // This saves time in a nearly nested table, whose pools are many and hardly vary.
+    if not group.utmost.exceeds(low) and not group.utmost.exceeds(high) { continue }
+
     // Within a pool, only the lowest and the highest number can be the most extreme.
     var lowest = Int.max_value(), highest = 0
-    for member in members {
+    for member in group.members {
       lowest = min(lowest, numbers[member])
       highest = max(highest, numbers[member])
     }
 
-    low = more_extreme(low, pool.low_side(lowest))
-    high = more_extreme(high, pool.high_side(highest))
+    low = more_extreme(low, group.pool.low_side(lowest))
+    high = more_extreme(high, group.pool.high_side(highest))
   }
 
   @low.push(low)
@@ -75,10 +82,10 @@ internal fn Peaks.rivals(self, numbers: [Int]) -> List<Rivals> {
   both = most_extreme_first(List.filled_by(@low.size, at => more_extreme(@low[at], @high[at])))
 
   var rivals = List.filled(numbers.size, Rivals { low: 0, high: 0, two_sided: 0 })
-  for (members, pool) in @pools {
-    for member in members {
-      low = pool.low_side(numbers[member])
-      high = pool.high_side(numbers[member])
+  for group in @groups {
+    for member in group.members {
+      low = group.pool.low_side(numbers[member])
+      high = group.pool.high_side(numbers[member])
       rivals[member] = Rivals {
         low: lows.partition_point(peak => peak.is_at_least(low)),
         high: highs.partition_point(peak => peak.is_at_least(high)),

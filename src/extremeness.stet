@@ -18,6 +18,8 @@ internal fn Extremeness.is_at_least(self, other: Extremeness) -> Bool {
 // A key that sorts the most extreme first. It has no tolerance, since near ties can't be sorted.
 internal fn Extremeness.order(self) -> (Int, F64) { (@rarity, -@distance) }
 
+internal fn Extremeness.exceeds(self, other: Extremeness) -> Bool { @order() < other.order() }
+
 internal fn more_extreme(one: Extremeness, other: Extremeness) -> Extremeness {
-  if other.order() < one.order() { other } else { one }
+  if other.exceeds(one) { other } else { one }
 }

@@ -1,7 +1,7 @@
 // The numbers that a group of alike items have in all the tables, which say how extreme each is.
 
 import math { ExactSum }
-import ./extremeness { Extremeness }
+import ./extremeness { Extremeness, more_extreme }
 import ./histogram { Histogram }
 
 internal type Pool {
@@ -42,6 +42,11 @@ internal fn Pool.low_side(self, number: Int) -> Extremeness {
 internal fn Pool.high_side(self, number: Int) -> Extremeness {
   as_high = @count() - @before[@numbers.partition_point(other => other < number)]
   Extremeness { rarity: as_high.ceil_div(@items), distance: @deviations_above_mean(number) }
+}
+
+// The most extreme that any of the numbers is, on either side.
+internal fn Pool.utmost(self) -> Extremeness {
+  more_extreme(@low_side(@numbers[0]), @high_side(@numbers[@numbers.size - 1]))
 }
 
 fn Pool.count(self) -> Int { @before[@numbers.size] }

@@ -62,6 +62,6 @@ fn counts_at(counts: CountTable, cells: [Position]) -> List<Int> {
   cells.map(((row, column)) => counts.cells[row][column])
 }
 
-fn shared_at(found: YesNoTable, pairs: [Position]) -> List<Int> {
+simd fn shared_at(found: YesNoTable, pairs: [Position]) -> List<Int> {
   pairs.map(((first, second)) => found.shared(first, second))
 }

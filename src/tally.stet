@@ -3,9 +3,9 @@
 
 internal type Tally {
   internal readonly observed: Int,
-  internal readonly samples: Size = 0,
-  internal readonly below: Size = 0,
-  internal readonly above: Size = 0,
+  internal readonly samples: Int = 0,
+  internal readonly below: Int = 0,
+  internal readonly above: Int = 0,
   // The sums are of distances from the first sample, so that large numbers lose no precision.
   base: Int = 0,
   sum: F64 = 0.0,
