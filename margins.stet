@@ -33,6 +33,8 @@ pub type NotANumber = ranking.NotANumber
 
 pub type Scan = scan.Scan
 pub type Item = scan.Item
+pub type Side = scan.Side
+pub type Level = scan.Level
 pub type Position = items.Position
 pub type ItemError = items.ItemError
 pub type ItemProblem = items.ItemProblem

@@ -1,3 +1,4 @@
+import margins { Scan }
 import system { FakeLog, FakeStdout }
 
 test "the demo finds the finches remarkable, and refuses the impossible totals" {
@@ -40,4 +41,26 @@ test "the survey gets its published p-value" {
   }, edit rng, samples: 50_000)
 
   expect (ranking.p_high() - 0.7827).abs() < 0.007
+}
+
+test "few pairs of finches stand out once all 78 are allowed for" {
+  set_time_limit(120s)
+  var rng = random.new(2027)
+  scan = Scan.of_yes_no(finches(), edit rng)
+  expect scan.items.size == 78 and scan.items.count(pair => pair.p_low() < 0.05) == 8
+  expect scan.findings(:low, 0.2).map(pair => pair.position).sorted()
+    == [(1, 5), (2, 3), (3, 4), (4, 5), (5, 9)]
+  expect scan.findings(:high, 0.05).is_empty()
+
+  alike = scan.items.filter(pair => pair.position == (5, 6) or pair.position == (5, 8))
+  expect alike[0].adjusted_low() == alike[1].adjusted_low() and 0.3 < alike[0].adjusted_low() < 0.38
+
+  // The warbler finch is on every island.
+  with_warbler = scan.items.filter(pair => pair.position.1 == 12)
+  expect with_warbler.size == 12
+  for pair in with_warbler {
+    expect [pair.p_low(), pair.p_high(), pair.p_two_sided()] == [1.0; 3]
+    expect [pair.adjusted_low(), pair.adjusted_high(), pair.adjusted_two_sided()] == [1.0; 3]
+    expect pair.effect_size() is none
+  }
 }

@@ -30,6 +30,11 @@ pub type Item {
   rivals: Rivals,
 }
 
+pub type Side = low | high | two_sided
+
+// The largest adjusted p-value that counts as a finding.
+pub type Level = F64 where 0.0 < it <= 1.0
+
 // Scans the cells of a table of counts, among the draws that `Ranking.of_counts` would make. It
 // scans the `items` in the order given, or else every cell.
 pub fn Scan.of_counts(
@@ -79,6 +84,14 @@ fn Scan.new(sampler: Sampler, positions: [Position], samples: Size, edit rng: Rn
   Scan { items, samples, origin: sampler.origin() }
 }
 
+// The items that stand out on this side, most remarkable first. If the table is just a random one,
+// the chance that there are any is at most the level.
+pub fn Scan.findings(self, side: Side, level: Level) -> List<Item> {
+  var found = @items.filter(item => item.adjusted(side) <= level)
+  found.sort_by(item => (item.adjusted(side), item.own(side), item.position))
+  found
+}
+
 Scan is Shown {
   fn text(self) -> Text {
     "{@items.size.with_noun("item", "items")} among {@samples.with_noun("sample", "samples")} ({@origin})"
@@ -122,6 +135,22 @@ pub fn Item.adjusted_high(self) -> F64 { @share_of_tables(@rivals.high) }
 // larger.
 pub fn Item.adjusted_two_sided(self) -> F64 {
   max(@share_of_tables(@rivals.two_sided), @p_two_sided())
+}
+
+fn Item.own(self, side: Side) -> F64 {
+  match side {
+    :low => @p_low()
+    :high => @p_high()
+    :two_sided => @p_two_sided()
+  }
+}
+
+fn Item.adjusted(self, side: Side) -> F64 {
+  match side {
+    :low => @adjusted_low()
+    :high => @adjusted_high()
+    :two_sided => @adjusted_two_sided()
+  }
 }
 
 // The tables are the samples and the observed one.

@@ -1,7 +1,10 @@
 import math
 import random
+import sim
+import tasks
 import ./helpers { random_cells }
 import ./ranking { Ranking }
+import ./totals { Totals }
 
 // The table in the README.
 fn five_species() -> YesNoTable {
@@ -111,9 +114,14 @@ test "counts that are too large for a float are compared exactly" {
 
 test "a scan may have no items" {
   var rng = random.new(42)
-  expect Scan.of_yes_no(YesNoTable.new([[1, 0, 1]]), edit rng).items.is_empty()
-  expect Scan.of_yes_no(YesNoTable.new([]), edit rng).items.is_empty()
-  expect Scan.of_counts(CountTable.new([[], []]), edit rng).items.is_empty()
+  for scan in [
+    Scan.of_yes_no(YesNoTable.new([[1, 0, 1]]), edit rng),
+    Scan.of_yes_no(YesNoTable.new([]), edit rng),
+    Scan.of_counts(CountTable.new([[], []]), edit rng),
+    Scan.of_yes_no(five_species(), edit rng, samples: 9, items: []),
+  ] {
+    expect scan.items.is_empty() and Side.all.all(side => scan.findings(side, 1.0).is_empty())
+  }
 }
 
 test "listed items are scanned in the order given, and a pair may be either way round" {
@@ -194,6 +202,8 @@ test "a pair that shares nothing isn't remarkable among ten pairs" {
   scan = Scan.of_yes_no(five_species(), edit rng)
   expect scan.items[0].adjusted_low().is_near(0.414, 0.025)
   expect scan.items[9].adjusted_low().is_near(0.414, 0.025)
+  expect scan.findings(:low, 0.05).is_empty()
+  expect positions_of(scan.findings(:low, 0.5)).sorted() == [(0, 1), (3, 4)]
 }
 
 test "only the listed items count against each other" {
@@ -303,4 +313,92 @@ test "cells get the adjusted p-values that the model gives" (seed: Int) {
   })
 
   expect_as_modeled(Scan.of_counts(observed, edit rng, samples, cells), model)
+}
+
+test "one cell stands out, and another only does if the rest are ignored" {
+  var rng = random.new(48)
+  scan = Scan.of_counts(three_by_three(), edit rng)
+  expect scan.origin == :independent
+  expect positions_of(scan.findings(:two_sided, 0.05)) == [(0, 0)]
+  expect scan.items[2].p_two_sided() < 0.035 and 0.06 < scan.items[2].adjusted_two_sided() < 0.14
+}
+
+test "with no samples, nothing is remarkable" {
+  var rng = random.new(49)
+  for scan in [
+    Scan.of_yes_no(five_species(), edit rng, samples: 0),
+    Scan.of_counts(three_by_three(), edit rng, samples: 0),
+    Scan.of_yes_no(five_species(), edit rng, samples: 0, items: [(4, 3), (0, 2), (1, 0)]),
+  ] {
+    expect scan.items.all(item => item.mean() is none and item.effect_size() is none)
+    for side in Side.all {
+      expect scan.items.all(item => item.own(side) == 1.0 and item.adjusted(side) == 1.0)
+      expect positions_of(scan.findings(side, 1.0)) == positions_of(scan.items).sorted()
+      expect scan.findings(side, 0.999).is_empty()
+    }
+  }
+}
+
+// What the findings are ordered by.
+fn order_on(side: Side, item: Item) -> (F64, F64, Position) {
+  match side {
+    :low => (item.adjusted_low(), item.p_low(), item.position)
+    :high => (item.adjusted_high(), item.p_high(), item.position)
+    :two_sided => (item.adjusted_two_sided(), item.p_two_sided(), item.position)
+  }
+}
+
+test "the findings are the items at or under the level, in order" (seed: Int) {
+  side = each(Side.all)
+  var rng = random.new(seed)
+  observed = random_counts(4, 4, 9, edit rng)
+  cells = random_list(Scan.of_counts(observed, edit rng, 0), edit rng)
+  scan = Scan.of_counts(observed, edit rng, 19, cells)
+  for twentieths in 1..=20 {
+    level = F64(twentieths) / 20.0
+    expected = scan.items.map(item => order_on(side, item)).filter(order => order.0 <= level)
+    expect scan.findings(side, level).map(item => order_on(side, item)) == expected.sorted()
+  }
+}
+
+test "a level that isn't above 0 and at most 1 isn't accepted" {
+  level = each(0.0, 1.5, F64.nan(), -0.05)
+  expect Level.of(level) is none
+
+  sim.allow_panics(1)
+  expect tasks.isolated(f: () => {
+    var rng = random.new(50)
+    Scan.of_counts(three_by_three(), edit rng, samples: 9).findings(:low, level).size
+  }) fails tasks.StopReport { .. }
+}
+
+// Scans 2,000 random tables, and counts those with any finding at 0.05 on each side.
+fn false_alarms(scan_random_table: fn() -> Scan) -> List<Int> {
+  var alarms = List.filled(Side.all.size, 0)
+  for _ in 0..2000 {
+    scan = scan_random_table()
+    for at, side in Side.all { alarms[at] += Int(not scan.findings(side, 0.05).is_empty()) }
+  }
+
+  alarms
+}
+
+test "random yes-or-no tables seldom have a finding, even if the chain barely moves" {
+  set_time_limit(120s)
+  spacing: Spacing? = each(1, none)
+  var rng = random.new(51)
+  alarms = false_alarms(() => {
+    cells = List.filled_by(8, _ => List.filled_by(12, _ => rng.below(2)))
+    Scan.of_yes_no(YesNoTable.new(cells), edit rng, samples: 99, spacing)
+  })
+
+  expect alarms.all(count => count <= 130)
+}
+
+test "random tables of counts seldom have a finding" {
+  set_time_limit(120s)
+  totals = Totals.new([30, 20, 10, 5], [30, 20, 10, 5])
+  var rng = random.new(52)
+  alarms = false_alarms(() => Scan.of_counts(CountTable.draw(totals, edit rng).table, edit rng, 99))
+  expect alarms.all(count => count <= 130)
 }
