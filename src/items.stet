@@ -20,11 +20,48 @@ ItemError is Shown {
   }
 }
 
+pub spec fn smaller_first(pair: Position) -> Position {
+  if pair.0 <= pair.1 { pair } else { (pair.1, pair.0) }
+}
+
+// The entry is two different rows of the table, and isn't listed earlier either way round.
+pub spec fn is_good_pair(rows: Int, entries: [(Int, Int)], at: Int) -> Bool {
+  0 <= at < entries.size
+    and 0 <= entries[at].0 < rows
+    and 0 <= entries[at].1 < rows
+    and entries[at].0 != entries[at].1
+    and every earlier in 0..at {
+      smaller_first(entries[earlier]) != smaller_first(entries[at])
+    }
+}
+
+// The entry is a cell of the table, and isn't listed earlier.
+pub spec fn is_good_cell(rows: Int, columns: Int, entries: [(Int, Int)], at: Int) -> Bool {
+  0 <= at < entries.size
+    and 0 <= entries[at].0 < rows
+    and 0 <= entries[at].1 < columns
+    and every earlier in 0..at { entries[earlier] != entries[at] }
+}
+
 // Returns the pairs that are listed, or all of them if there's no list.
 internal fn pairs_to_scan(rows: Size, listed: [(Int, Int)]?) -> List<Position> fails ItemError {
+  claim if listed is none { succeeds }
+  claim if succeeds and listed is some(given) {
+    result == given.map(entry => smaller_first(entry))
+      and every at in 0..given.size { is_good_pair(rows, given, at) }
+  }
+
+  claim if fails ItemError(error) and listed is some(given) {
+    given.get(error.at) == error.entry
+      and not is_good_pair(rows, given, error.at)
+      and every at in 0..error.at { is_good_pair(rows, given, at) }
+  }
+
   entries = listed else return all_pairs(rows)
   var pairs = List<Position>(), seen = Set<Position>()
   for at, entry in entries {
+    invariant every pair in seen { pairs.has(pair) }
+
     pair = (min(entry.0, entry.1), max(entry.0, entry.1))
     if pair.0 < 0 or pair.1 >= rows { fail ItemError { at, entry, problem: :outside_table } }
     if pair.0 == pair.1 { fail ItemError { at, entry, problem: :same_row } }
@@ -38,9 +75,22 @@ internal fn pairs_to_scan(rows: Size, listed: [(Int, Int)]?) -> List<Position> f
 // Returns the cells that are listed, or all of them if there's no list.
 internal fn cells_to_scan(rows: Size, columns: Size, listed: [(Int, Int)]?) -> List<Position>
     fails ItemError {
+  claim if listed is none { succeeds }
+  claim if succeeds and listed is some(given) {
+    result == given and every at in 0..given.size { is_good_cell(rows, columns, given, at) }
+  }
+
+  claim if fails ItemError(error) and listed is some(given) {
+    given.get(error.at) == error.entry
+      and not is_good_cell(rows, columns, given, error.at)
+      and every at in 0..error.at { is_good_cell(rows, columns, given, at) }
+  }
+
   entries = listed else return all_cells(rows, columns)
   var seen = Set<Position>()
   for at, entry in entries {
+    invariant every cell in seen { entries[..at].has(cell) }
+
     is_inside = 0 <= entry.0 < rows and 0 <= entry.1 < columns
     if not is_inside { fail ItemError { at, entry, problem: :outside_table } }
     if not seen.add(entry) { fail ItemError { at, entry, problem: :repeated } }

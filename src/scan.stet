@@ -4,8 +4,10 @@ import random { Rng }
 import ./adjustment { Census, Rivals }
 import ./chain { Chain, Spacing }
 import ./counts { CountTable }
-import ./items { ItemError, Position, cells_to_scan, pairs_to_scan }
-import ./ranking { default_samples }
+import ./items {
+  ItemError, Position, cells_to_scan, is_good_cell, is_good_pair, pairs_to_scan, smaller_first,
+}
+import ./ranking { default_samples, keeps_spacing }
 import ./sample { Origin }
 import ./sampler { Sampler }
 import ./tally { Tally }
@@ -16,6 +18,7 @@ pub type Scan {
   pub readonly samples: Size,
   pub readonly origin: Origin,
 }
+  claim every item in @items { item.below + item.tied + item.above == @samples }
 
 // A pair of rows or a cell. Its `number` in the observed table is how many columns the rows share,
 // or the cell's count. `below`, `tied` and `above` count the samples on each side of that.
@@ -29,6 +32,9 @@ pub type Item {
   deviations_above_mean: F64?,
   rivals: Rivals,
 }
+  claim @below + @tied < @rivals.low <= @below + @tied + @above + 1
+  claim @above + @tied < @rivals.high <= @below + @tied + @above + 1
+  claim @rivals.two_sided <= @below + @tied + @above + 1
 
 pub type Side = low | high | two_sided
 
@@ -43,6 +49,19 @@ pub fn Scan.of_counts(
   samples: Size = default_samples,
   items: [(Int, Int)]? = none,
 ) -> Scan fails ItemError {
+  spec rows = observed.totals.rows.size
+  spec columns = observed.totals.columns.size
+  claim succeeds
+    == if items is some(listed) {
+      every at in 0..listed.size { is_good_cell(rows, columns, listed, at) }
+    } else {
+      true
+    }
+
+  claim if fails { identical(rng, old rng) }
+  claim if succeeds { result.samples == samples and result.origin == :independent }
+  claim if succeeds and items is some(listed) { result.items.map(item => item.position) == listed }
+
   positions = cells_to_scan(observed.totals.rows.size, observed.totals.columns.size, items)
   Scan.new(:counts(observed), positions, samples, edit rng)
 }
@@ -57,6 +76,24 @@ pub fn Scan.of_yes_no(
   spacing: Spacing? = none,
   items: [(Int, Int)]? = none,
 ) -> Scan fails ItemError {
+  claim succeeds
+    == if items is some(listed) {
+      every at in 0..listed.size { is_good_pair(observed.totals.rows.size, listed, at) }
+    } else {
+      true
+    }
+
+  claim if fails { identical(rng, old rng) }
+  claim if succeeds {
+    result.samples == samples
+      and result.origin is :chain(apart)
+      and keeps_spacing(observed.totals, spacing, apart)
+  }
+
+  claim if succeeds and items is some(listed) {
+    result.items.map(item => item.position) == listed.map(entry => smaller_first(entry))
+  }
+
   positions = pairs_to_scan(observed.totals.rows.size, items)
   Scan.new(:yes_no(Chain.new(observed, spacing, warm_up: 0)), positions, samples, edit rng)
 }
@@ -64,17 +101,25 @@ pub fn Scan.of_yes_no(
 // No table's most extreme item is known until the pools are full. Keeping every sample until then
 // would take far too much memory, so the same samples are made twice.
 fn Scan.new(sampler: Sampler, positions: [Position], samples: Size, edit rng: Rng) -> Scan {
+  claim result.samples == samples and result.origin == sampler.origin()
+  claim result.items.map(item => item.position) == positions
+
   observed = sampler.observed_numbers(positions)
   var replay = copy rng
 
   var tallies = observed.map(number => Tally.new(number))
   var census = Census.new(positions.map(position => sampler.totals_at(position)))
   census.add(observed)
+  spec var taken = 0
   sampler.each_sample(positions, samples, edit rng, numbers => {
+    invariant every tally in tallies { tally.samples == taken }
+
+    spec taken += 1
     for at, number in numbers { tallies[at].add(number) }
     census.add(numbers)
   })
 
+  prove taken == samples
   var peaks = census.finish()
   peaks.add(observed)
   sampler.each_sample(positions, samples, edit replay, numbers => peaks.add(numbers))
@@ -87,6 +132,12 @@ fn Scan.new(sampler: Sampler, positions: [Position], samples: Size, edit rng: Rn
 // The items that stand out on this side, most remarkable first. If the table is just a random one,
 // the chance that there are any is at most the level.
 pub fn Scan.findings(self, side: Side, level: Level) -> List<Item> {
+  claim is_permutation(result, @items.filter(item => item.adjusted(side) <= level))
+  claim result.is_sorted_by(item => (item.adjusted(side), item.own(side), item.position))
+
+  // Scanning never turns up an item that wouldn't have stood out alone.
+  claim every item in result { item.own(side) <= level }
+
   var found = @items.filter(item => item.adjusted(side) <= level)
   found.sort_by(item => (item.adjusted(side), item.own(side), item.position))
   found
@@ -126,14 +177,24 @@ pub fn Item.p_high(self) -> F64 { @share_of_tables(@above + @tied + 1) }
 pub fn Item.p_two_sided(self) -> F64 { min(1.0, 2.0 * min(@p_low(), @p_high())) }
 
 // The share of the tables in which some scanned item is at least as extreme on the low side.
-pub fn Item.adjusted_low(self) -> F64 { @share_of_tables(@rivals.low) }
+pub fn Item.adjusted_low(self) -> F64 {
+  claim 0.0 < @p_low() <= result <= 1.0
+
+  @share_of_tables(@rivals.low)
+}
 
 // The share of the tables in which some scanned item is at least as extreme on the high side.
-pub fn Item.adjusted_high(self) -> F64 { @share_of_tables(@rivals.high) }
+pub fn Item.adjusted_high(self) -> F64 {
+  claim 0.0 < @p_high() <= result <= 1.0
+
+  @share_of_tables(@rivals.high)
+}
 
 // The same with each number on its more extreme side, or the item's own two-sided p-value if that's
 // larger.
 pub fn Item.adjusted_two_sided(self) -> F64 {
+  claim 0.0 < @p_two_sided() <= result <= 1.0
+
   max(@share_of_tables(@rivals.two_sided), @p_two_sided())
 }
 
