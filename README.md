@@ -29,6 +29,46 @@ of 9,999 samples (from a chain, 25 trades apart), 0 below, 550 tied and 9449 abo
 The chance of sharing so few islands is 0.055
 ```
 
+## Which pairs or cells stand out?
+If you rank many pairs one at a time, some will look remarkable by luck. A scan judges every pair of rows, or every cell of a table of counts, against one set of samples, and allows for how many it tried.
+```stet
+import you/margins { CountTable, Scan, YesNoTable }
+import random
+
+fn main() {
+  observed = YesNoTable.new([
+    [1, 1, 1, 1, 0, 0, 0, 0],
+    [0, 0, 0, 0, 1, 1, 1, 1],
+    [1, 0, 1, 0, 1, 1, 0, 0],
+    [0, 1, 1, 0, 0, 1, 0, 1],
+    [1, 0, 0, 1, 1, 0, 1, 0],
+  ])
+
+  var rng = random.new(2027)
+  pairs = Scan.of_yes_no(observed, edit rng)
+  Console.print("{pairs}")
+  first = pairs.items[0]
+  Console.print("Rows {first.position}: {first.p_low()} alone, {first.adjusted_low()} adjusted")
+  Console.print("{pairs.findings(:low, 0.05).size} pairs avoid each other")
+
+  cells = Scan.of_counts(CountTable.new([[18, 6, 5], [9, 14, 13], [8, 12, 19]]), edit rng)
+  for cell in cells.findings(:two_sided, 0.05) {
+    Console.print("Cell {cell.position} stands out: {cell.adjusted_two_sided()} adjusted")
+  }
+}
+```
+```text
+10 items among 9,999 samples (from a chain, 25 trades apart)
+Rows (0, 1): 0.0551 alone, 0.4072 adjusted
+0 pairs avoid each other
+Cell (0, 0) stands out: 0.0005 adjusted
+```
+
+**What an adjusted p-value promises.** If your table is just a random one with its totals, the chance of any finding on a side is at most the level, however many items you scan and however slowly the chain mixes. Above, some pair looks as extreme as rows 0 and 1 in about 41% of random tables. An adjusted p-value is never below the item's own, nor above 1.
+- The promise is for one side of one scan. To look both ways, ask for `:two_sided`.
+- It only allows for the items that you scan. A shorter list makes a real pattern easier to find, but choose it before you look at the table.
+- It says nothing about a table that has a real pattern. The totals tie the items together, so one that really stands out can make others stand out too.
+
 ## Drawing tables from totals
 ```stet
 import you/margins { Chain, CountTable, Totals, YesNoTable }
@@ -71,6 +111,9 @@ Rows and columns are numbered from 0. The same `random.Rng` state gives the same
 | `Ranking.of_counts(observed, statistic, edit rng, samples:, tolerance:)` | Ranks a table among independent draws. |
 | `Ranking.of_yes_no(observed, statistic, edit rng, samples:, spacing:, tolerance:)` | Ranks a table among samples from a chain that passes through it. |
 | `Ranking.of_count_totals`, `Ranking.of_yes_no_totals` | The same, with the totals and the observed statistic's value in place of the table. |
+| `Scan.of_counts(observed, edit rng, samples:, items:)` | Scans a table's cells. An item's number is the cell's count. |
+| `Scan.of_yes_no(observed, edit rng, samples:, spacing:, items:)` | Scans a table's pairs of rows. An item's number is how many columns they share. |
+| `scan.findings(side, level)` | Lists the items whose adjusted p-value on that side (`:low`, `:high` or `:two_sided`) is at most the level. They're ordered by it, then by their own p-value, then by position. |
 
 A `Sample` has a `table` and an `origin`, which is `:independent`, or `:chain(trades)` with the number of trades since the sample before.
 
@@ -82,6 +125,14 @@ No tolerance suits every statistic:
 - **Rounding that's larger than the tolerance splits ties,** which makes p-values too small. That happens when a statistic subtracts large sums, as G does: a G of about 4 starts to lose ties at some 100,000 items, and a smaller one sooner. Give a larger tolerance, or round the statistic, as in `(g * 1e6).round()`. Only rounding helps a statistic that should be exactly 0.
 - **A large constant part hides a pattern.** By default, 10^11 plus a small count is tied with every sample, so its p-values are 1 and it has no effect size. Leave the constant out, or give a smaller tolerance.
 
+**Scans.** A scan has the defaults and the samples of a ranking of the same table, and leaves your random numbers as that would. It takes every item in order of position, unless you list some, as in `items: [(3, 1), (0, 2)]`. An entry that's outside the table, repeats an item or pairs a row with itself fails with an `ItemError` before any sampling. That has the first such `entry`, the place that it's `at` in your list, and the `problem`. A level has to be above 0 and at most 1. Any other is refused as a bad tolerance is, so use `Level.of(number)` on a number from outside.
+
+A `Scan` has its `items`, the number of `samples` and their `origin`. An `Item` has its `position` (a pair's smaller row comes first) and its `number` in your table. It has a ranking's `below`, `tied`, `above`, `p_low()`, `p_high()`, `p_two_sided()`, `mean()` and `effect_size()`, with numbers compared exactly. It also has `adjusted_low()`, `adjusted_high()` and `adjusted_two_sided()`, which are worked out from the samples and your table together:
+1. Scanned items with the same two totals, in either order, are alike, and their numbers in all those tables form one pool.
+2. On the low side, a number's rarity is how many in its pool are as low or lower, divided by the pool's count of items and rounded up. A smaller rarity is more extreme. Between equal ones, so is the number that's more standard deviations below its pool's mean, and distances within one part in 10^10 are tied.
+3. An item's adjusted low p-value is the share of the tables in which some scanned item is at least as extreme as this one is in yours.
+4. The high side mirrors that. For two-sided, each number takes its more extreme side, and the share is raised to the item's own two-sided p-value if that's larger.
+
 **How far to trust a chain.** Neighboring samples resemble each other, and the default `spacing` and `warm_up` are rules of thumb. `Ranking.of_yes_no` doesn't depend on them to be valid, since it uses Besag and Clifford's serial test: too short a spacing can hide a pattern, but doesn't make false alarms more common than the p-value says. `Chain` and `of_yes_no_totals` do depend on them, so raise both and see that your answer stays the same.
 
 Each trade picks any row. Half of the time its partner is any other row, and otherwise it's one with the same total or the next larger one (the next smaller, for the fullest rows). That lets the defaults serve a nearly nested table, where only rows with similar totals have anything to trade.
@@ -89,6 +140,8 @@ Each trade picks any row. Half of the time its partner is any other row, and oth
 The defaults are still too short where one row has hundreds of entries to trade, and each trade can only move a few, as with a widespread species among rows that share a large core of islands. In one such table of about 300 rows, that species kept 186 of its 300 islands outside the core in the first sample, where a fair table leaves it 150. At 1,000 rows it kept 824 in place of 500. There `Chain`'s samples resemble its start and each other, and `of_yes_no_totals` can give a false alarm. With n rows and m columns, give a `spacing` of n × m and a `warm_up` of five times that, or use `of_yes_no` if you have the table. Swapping the rows and columns also cured those two tables.
 
 **Speed.** On one core, a draw of counts takes 0.1 to 0.4 microseconds a cell, however large the counts are. A yes-or-no sample at the default spacing takes about 15 microseconds at 50 by 50, 6 ms at 1,000 by 1,000 (a fifth full), and 0.13 s at 10,000 by 10,000 (a hundredth full). A few rows that are far fuller than the rest, such as widespread species among rare ones, raise the default spacing, and can make a large table tens of times slower. Swapping its rows and columns avoids that, if the columns' totals are more even. `c_score()` looks at every pair of rows, so on a tall table it takes longer than the sampling does.
+
+A scan makes its samples twice, so that it needn't keep them. A default scan of 200 species by 100 sites takes 2.5 to 5 times as long as ranking it by C-score, which is 3 to 9 s, and about 10 MB. In general it needs about 250 bytes for each item, and up to about 50 for each different number in each pool. That adds up when counts are so large that they seldom repeat: 30 by 30 counts took 180 MB when they were under a million, and 480 MB when they were under 10^15.
 
 ## What's proved
 These hold for every call that returns, whatever the random numbers are.
@@ -115,10 +168,18 @@ These hold for every call that returns, whatever the random numbers are.
 
 For all four kinds of ranking, it's only tested that each value is your statistic of the right table, and that a ranking fails only for a NaN, impossible totals or your statistic's own failure.
 
+**Scans**
+- A list is refused exactly when an entry is outside the table, repeats an item or pairs a row with itself. The refusal names the first such entry, and leaves your random numbers untouched. Otherwise the items are the ones listed, in that order.
+- Each item is counted against as many samples as you asked for. A scan says that they're independent for counts, and from a chain with the `spacing` that you gave for yes-or-no, unless there's nothing to trade. That they're the samples of a ranking is only tested.
+- Every p-value is above 0, and an adjusted one is never below the item's own, nor above 1. For the low and the high side, and for the limit of 1, this rests on a check in the next section.
+- The findings are exactly the items whose adjusted p-value is at most the level, in the order described, and each one's own p-value is at most the level too. Working out the p-values, and picking those of the side that you asked for, are only tested.
+
 The compiler also refuses any use of a clock or of the system's random numbers in these calls, so your `random.Rng` is their only source of chance, unless your statistic has one of its own.
 
 ## What's checked on every call
 `YesNoTable.with_totals` checks the table that it builds, and would panic rather than return a wrong one. That it never has to is tested, on all the totals of some small shapes, on random larger ones, and on 70 by 70 totals right up to the edge of what's possible.
+
+A scan checks that no item's adjusted low or high p-value is below its own, and that none of the three is above 1. It would panic rather than return one. That it never has to is tested on random tables.
 
 Indexes and sums that the compiler couldn't prove safe are checked too, and would panic. So does a row or a column number that's outside the table.
 
@@ -128,5 +189,8 @@ Indexes and sums that the compiler couldn't prove safe are checked too, and woul
 - That any two rows that can trade may be paired, with the chances given above, so that trades can reach every table.
 - That `of_yes_no` stays valid when its chain barely moves, and that the defaults forget a small table, and nearly nested staircases of up to 1,000 rows. The advice above for a widespread species is tested on a table of about 400 rows.
 - That the default tolerance keeps the ties of chi-square, and of a G of 1 or more, on 2 by 2 tables of up to 4,000 items. That a tolerance changes no sample, and that one outside its range isn't accepted.
+- That a scan with no list has every item, that each gets what ranking it alone gives, and that the adjusted p-values are those of a slow model that keeps every number.
+- That a random table seldom has a finding. Sets of 2,000 random tables are scanned, with a chain that barely moves too. In generated sets of tables, with each taken as yours in turn, the share that has a finding is never above the level.
+- That a level outside its range isn't accepted, and that a scan of 200 by 100 finds a planted pair in at most six times a ranking's time. Its memory was measured by hand.
 - The statistics, the mean and the effect size, against plain sums. The tests include published p-values for the finches and for a survey.
-- That the same random numbers repeat the samples, that the examples above give what they show, and the place and the wording in a `TotalsError` or a `TableError`.
+- That the same random numbers repeat the samples, that the examples above give what they show, and the place and the wording in a `TotalsError` or a `TableError`, and the problem and the wording in an `ItemError`.

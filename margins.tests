@@ -3,20 +3,35 @@
 
 import random
 
-test "the README's two species get the ranking that it shows" {
-  observed = YesNoTable.new([
+fn five_species() -> YesNoTable {
+  YesNoTable.new([
     [1, 1, 1, 1, 0, 0, 0, 0],
     [0, 0, 0, 0, 1, 1, 1, 1],
     [1, 0, 1, 0, 1, 1, 0, 0],
     [0, 1, 1, 0, 0, 1, 0, 1],
     [1, 0, 0, 1, 1, 0, 1, 0],
   ])
+}
 
+test "the README's two species get the ranking that it shows" {
   var rng = random.new(2027)
-  found = Ranking.of_yes_no(observed, sampled => F64(sampled.shared(0, 1)), edit rng)
+  found = Ranking.of_yes_no(five_species(), sampled => F64(sampled.shared(0, 1)), edit rng)
   expect "{found}"
     == "of 9,999 samples (from a chain, 25 trades apart), 0 below, 550 tied and 9449 above"
   expect found.p_low().to_fixed(3) == "0.055"
+}
+
+test "the README's scans give the findings that it shows" {
+  var rng = random.new(2027)
+  pairs = Scan.of_yes_no(five_species(), edit rng)
+  expect "{pairs}" == "10 items among 9,999 samples (from a chain, 25 trades apart)"
+  first = pairs.items[0]
+  expect (first.position, first.p_low(), first.adjusted_low()) == ((0, 1), 0.0551, 0.4072)
+  expect pairs.findings(:low, 0.05).is_empty()
+
+  counted = Scan.of_counts(CountTable.new([[18, 6, 5], [9, 14, 13], [8, 12, 19]]), edit rng)
+  expect counted.findings(:two_sided, 0.05).map(cell => (cell.position, cell.adjusted_two_sided()))
+    == [((0, 0), 0.0005)]
 }
 
 test "the README's totals give the tables that it shows" {
