@@ -33,7 +33,7 @@ internal fn Sampler.totals_at(self, position: Position) -> (Int, Int) {
 }
 
 // Passes each sample's numbers to `visit`. This has to use the random numbers just as
-// `Ranking.of_counts` and `Ranking.of_yes_no` do, and the latter says why a chain is run twice.
+// `Ranking.of_counts` and `Ranking.of_yes_no` do, and the latter says why a chain runs both ways.
 internal fn Sampler.each_sample(
   self,
   positions: [Position],
