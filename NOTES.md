@@ -1,7 +1,8 @@
 # Notes
 
 ## Open questions
-None.
+- How should a summary show a p-value that rounds to zero? The ticket's rounding would write 0.0001 as `p = 0.000`, which rule 5 forbids. Such a p-value is written as `p < 0.001` (or `p < 0.01` with two places, and so on), and so is an adjusted one.
+- Should a summary always round a p-value up? It's rounded to the nearest, so 0.0504 shows as `p = 0.050` though it isn't a finding at 0.05. Rule 5 is taken to allow that.
 
 ## Rules that must always hold
 1. Every table that I get has exactly the row and column totals that I gave, and no negative cell.
@@ -12,7 +13,8 @@ None.
 6. The same random numbers give me the same samples.
 7. Ranking my own yes-or-no table gives valid p-values, however slowly the chain mixes.
 8. If my table is just a random one, the chance that a scan has any finding on a side is at most the level, however many items I scan and however slowly the chain mixes.
-9. An adjusted p-value is never below the item's own, nor above 1.
+9. An adjusted p-value is never below the item's own, nor above 1. A summary never shows one that's below the item's own either.
+10. Every ranking and every item has a summary, on each side and with any count of places from 1 to 9.
 
 ## Other rules that a user would notice
 - The two-sided p-value is twice the smaller one-sided one, and at most 1.
@@ -31,3 +33,6 @@ None.
 - A refused list names its first bad entry as it was written, with its place in the list. An entry that's outside the table is refused for that, even if it also pairs a row with itself. A pair that's listed both ways round is repeated.
 - Findings that tie on both p-values are in order of position, whatever order the items were listed in.
 - A level that isn't above 0 and at most 1 is refused by its type, as a bad tolerance is.
+- A count of places that isn't from 1 to 9 is refused by its type too.
+- In a summary, a p-value that's exactly halfway is rounded up, as 0.0055 is to 0.006. The observed value, the mean and the effect size are rounded as `to_fixed` does it: a half goes away from zero, but 2.675 is stored as a little less, and gives 2.67.
+- An item's mean is a float, so for counts of 16 digits or more, the last digits of `expected` can be off, though `observed` is exact.
