@@ -11,6 +11,7 @@ import ./src/ranking
 import ./src/sample
 import ./src/scan
 import ./src/shortfall
+import ./src/summary
 import ./src/totals
 import ./src/yes_no
 
@@ -38,3 +39,5 @@ pub type Level = scan.Level
 pub type Position = items.Position
 pub type ItemError = items.ItemError
 pub type ItemProblem = items.ItemProblem
+
+pub type Places = summary.Places

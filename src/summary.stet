@@ -1,0 +1,20 @@
+// Writes the numbers of a one-line summary as a journal would print them.
+
+// How many decimal places a summary's numbers are rounded to.
+pub type Places = Int where 1 <= it <= 9
+
+// A number that shows as zero has no minus sign.
+internal fn number_text(number: F64, places: Places) -> Text {
+  digits = number.abs().to_fixed(places)
+  if number < 0.0 and digits != 0.0.to_fixed(places) { "-{digits}" } else { digits }
+}
+
+// A p-value is never 0, so one that would show as zero is given as a bound.
+internal fn p_text(p: F64, places: Places) -> Text {
+  rounded = rounded_p(p, places)
+  if rounded == 0.0 { "p < 0.{1.zero_pad(places)}" } else { "p = {rounded.to_fixed(places)}" }
+}
+
+// A p-value is a fraction that's often exactly halfway, as 55 in 10,000 is at three places. Its
+// float may be just under that, so the next one is rounded, and a half never favors the table.
+fn rounded_p(p: F64, places: Places) -> F64 { p.nextafter(2.0).round_to(places) }
