@@ -11,6 +11,7 @@ import ./src/ranking
 import ./src/sample
 import ./src/scan
 import ./src/shortfall
+import ./src/side
 import ./src/summary
 import ./src/totals
 import ./src/yes_no
@@ -34,7 +35,7 @@ pub type NotANumber = ranking.NotANumber
 
 pub type Scan = scan.Scan
 pub type Item = scan.Item
-pub type Side = scan.Side
+pub type Side = side.Side
 pub type Level = scan.Level
 pub type Position = items.Position
 pub type ItemError = items.ItemError

@@ -1,4 +1,19 @@
 import random { Rng }
+import ./counts { CountTable }
+import ./yes_no { YesNoTable }
+
+// The table in the README.
+pub fn five_species() -> YesNoTable {
+  YesNoTable.new([
+    [1, 1, 1, 1, 0, 0, 0, 0],
+    [0, 0, 0, 0, 1, 1, 1, 1],
+    [1, 0, 1, 0, 1, 1, 0, 0],
+    [0, 1, 1, 0, 0, 1, 0, 1],
+    [1, 0, 0, 1, 1, 0, 1, 0],
+  ])
+}
+
+pub fn three_by_three() -> CountTable { CountTable.new([[18, 6, 5], [9, 14, 13], [8, 12, 19]]) }
 
 // Says whether outcomes were seen about as often as their chances predict, by a chi-square test
 // that a fair sampler fails about once in a million seeds. The rare outcomes are judged as one.

@@ -5,6 +5,8 @@ import ./chain { Chain, Spacing, rows_that_can_trade }
 import ./counts { CountTable }
 import ./sample { Origin }
 import ./shortfall { Shortfall }
+import ./side { Side }
+import ./summary { Places, default_places, number_text, summary_line }
 import ./totals { Totals }
 import ./yes_no { YesNoTable }
 
@@ -319,6 +321,18 @@ fn Ranking.safe_scale(self) -> F64 {
 
 fn finite(number: F64) -> F64? {
   if number.is_finite() { number } else { none }
+}
+
+// One line for a paper, such as "observed 16.125, expected 4.118, effect size 4.064, high p =
+// 0.006". A p-value that would round to zero is given as a bound, as in "high p < 0.001".
+pub fn Ranking.summary(self, side: Side, places: Places = default_places) -> Text {
+  p = match side {
+    :low => @p_low()
+    :high => @p_high()
+    :two_sided => @p_two_sided()
+  }
+
+  summary_line(number_text(@observed, places), @mean(), @effect_size(), side, p, places)
 }
 
 Ranking is Shown {

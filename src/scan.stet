@@ -10,6 +10,7 @@ import ./items {
 import ./ranking { default_samples, keeps_spacing }
 import ./sample { Origin }
 import ./sampler { Sampler }
+import ./side { Side }
 import ./tally { Tally }
 import ./yes_no { YesNoTable }
 
@@ -35,8 +36,6 @@ pub type Item {
   claim @below + @tied < @rivals.low <= @below + @tied + @above + 1
   claim @above + @tied < @rivals.high <= @below + @tied + @above + 1
   claim @rivals.two_sided <= @below + @tied + @above + 1
-
-pub type Side = low | high | two_sided
 
 // The largest adjusted p-value that counts as a finding.
 pub type Level = F64 where 0.0 < it <= 1.0

@@ -2,22 +2,9 @@ import math
 import random
 import sim
 import tasks
-import ./helpers { random_cells }
+import ./helpers { five_species, random_cells, three_by_three }
 import ./ranking { Ranking }
 import ./totals { Totals }
-
-// The table in the README.
-fn five_species() -> YesNoTable {
-  YesNoTable.new([
-    [1, 1, 1, 1, 0, 0, 0, 0],
-    [0, 0, 0, 0, 1, 1, 1, 1],
-    [1, 0, 1, 0, 1, 1, 0, 0],
-    [0, 1, 1, 0, 0, 1, 0, 1],
-    [1, 0, 0, 1, 1, 0, 1, 0],
-  ])
-}
-
-fn three_by_three() -> CountTable { CountTable.new([[18, 6, 5], [9, 14, 13], [8, 12, 19]]) }
 
 fn positions_of(items: [Item]) -> List<Position> { items.map(item => item.position) }
 

@@ -1,7 +1,26 @@
-// Writes the numbers of a one-line summary as a journal would print them.
+// Sums up a result in one line, with its numbers as a journal would print them.
+
+import ./side { Side, side_text }
 
 // How many decimal places a summary's numbers are rounded to.
 pub type Places = Int where 1 <= it <= 9
+
+internal const default_places = 3
+
+// The part that a ranking's summary and an item's have in common.
+internal fn summary_line(
+  observed: Str,
+  mean: F64?,
+  effect_size: F64?,
+  side: Side,
+  p: F64,
+  places: Places,
+) -> Text {
+  var line = "observed {observed}"
+  if mean is some(expected) { line.add(", expected {number_text(expected, places)}") }
+  if effect_size is some(size) { line.add(", effect size {number_text(size, places)}") }
+  line + ", {side_text(side)} {p_text(p, places)}"
+}
 
 // A number that shows as zero has no minus sign.
 internal fn number_text(number: F64, places: Places) -> Text {

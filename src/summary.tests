@@ -1,3 +1,9 @@
+import random
+import sim
+import tasks
+import ./helpers { five_species, three_by_three }
+import ./ranking { Ranking }
+
 test number_text {
   16.125, 3          => "16.125"
   10.4, 3            => "10.400"
@@ -52,4 +58,73 @@ test "a p-value is rounded as its exact fraction is, with halves up, and never s
 
     expect p_text(F64(count) / F64(tables), places) == expected
   }
+}
+
+test "a ranking of two species has a summary on each side" {
+  var rng = random.new(2027)
+  ranking = Ranking.of_yes_no(five_species(), found => F64(found.shared(0, 1)), edit rng)
+  start = "observed 0.0000, expected 1.5988, effect size -2.1244"
+  expect ranking.summary(:low, 4) == "{start}, low p = 0.0551"
+  expect ranking.summary(:high, 4) == "{start}, high p = 1.0000"
+  expect ranking.summary(:two_sided, places: 4) == "{start}, two-sided p = 0.1102"
+}
+
+test "a ranking's summary has three places by default" {
+  var rng = random.new(2027)
+  ranking = Ranking.of_counts(three_by_three(), drawn => drawn.chi_square(), edit rng, 999)
+  expect ranking.summary(:high)
+    == "observed 16.125, expected 4.118, effect size 4.064, high p = 0.006"
+}
+
+fn constant_summary(value: F64) -> Text {
+  var rng = random.new(2027)
+  Ranking.of_counts(three_by_three(), _ => value, edit rng).summary(:low, 2)
+}
+
+test constant_summary {
+  -0.125          => "observed -0.13, expected -0.13, low p = 1.00"
+  -0.001          => "observed 0.00, expected 0.00, low p = 1.00"
+  F64.infinity()  => "observed Infinity, low p = 1.00"
+  -F64.infinity() => "observed -Infinity, low p = 1.00"
+}
+
+test "a value beyond every sample doesn't get a summary with a p-value of 0" {
+  var rng = random.new(2027)
+  ranking = Ranking.of_count_totals(three_by_three().totals, F64.infinity(), _ => 2.0, edit rng)
+  start = "observed Infinity, expected"
+  expect ranking.summary(:high) == "{start} 2.000, high p < 0.001"
+  expect ranking.summary(:two_sided, 1) == "{start} 2.0, two-sided p < 0.1"
+  expect ranking.summary(:high, 4) == "{start} 2.0000, high p = 0.0001"
+}
+
+test "every ranking has a summary, with just the parts that it has" (
+  observed: F64,
+  values: List<F64>,
+  side: Side,
+  places: Places,
+) {
+  var rng = random.new(53), taken = 0
+  ranking = Ranking.of_count_totals(three_by_three().totals, observed, _ => {
+    taken += 1
+    values[taken - 1]
+  }, edit rng, values.size) catch _ {
+    expect observed.is_nan() or values.any(value => value.is_nan())
+    return
+  }
+
+  line = ranking.summary(side, places)
+  expect line.contains(", expected ") == (ranking.mean() is not none)
+  expect line.contains(", effect size ") == (ranking.effect_size() is not none)
+  expect not line.contains("NaN") and not line.contains("\n")
+}
+
+test "a ranking's summary doesn't accept a count of places that isn't from 1 to 9" {
+  places = each(0, -1, 10)
+  expect Places.of(places) is none
+
+  sim.allow_panics(1)
+  expect tasks.isolated(f: () => {
+    var rng = random.new(54)
+    Ranking.of_counts(three_by_three(), _ => 1.0, edit rng, samples: 9).summary(:low, places)
+  }) fails tasks.StopReport { .. }
 }
