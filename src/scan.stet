@@ -11,6 +11,7 @@ import ./ranking { default_samples, keeps_spacing }
 import ./sample { Origin }
 import ./sampler { Sampler }
 import ./side { Side }
+import ./summary { Places, default_places, p_text, summary_line }
 import ./tally { Tally }
 import ./yes_no { YesNoTable }
 
@@ -222,3 +223,10 @@ pub fn Item.mean(self) -> F64? { @mean_of_samples }
 // How many standard deviations the observed number is above that mean. It's none if the item has
 // the same number in every sample.
 pub fn Item.effect_size(self) -> F64? { @deviations_above_mean }
+
+// One line for a paper, like a ranking's, that ends with the adjusted p-value for the same side. It
+// leaves out the position, so that the caller can put their own names in front.
+pub fn Item.summary(self, side: Side, places: Places = default_places) -> Text {
+  line = summary_line("{@number}", @mean(), @effect_size(), side, @own(side), places)
+  "{line}, adjusted {p_text(@adjusted(side), places)}"
+}

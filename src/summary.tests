@@ -1,8 +1,11 @@
 import random
 import sim
 import tasks
-import ./helpers { five_species, three_by_three }
+import ./counts { CountTable }
+import ./helpers { five_species, random_cells, three_by_three }
 import ./ranking { Ranking }
+import ./scan { Scan }
+import ./yes_no { YesNoTable }
 
 test number_text {
   16.125, 3          => "16.125"
@@ -126,5 +129,82 @@ test "a ranking's summary doesn't accept a count of places that isn't from 1 to 
   expect tasks.isolated(f: () => {
     var rng = random.new(54)
     Ranking.of_counts(three_by_three(), _ => 1.0, edit rng, samples: 9).summary(:low, places)
+  }) fails tasks.StopReport { .. }
+}
+
+test "a pair's summary has its whole number and its adjusted p-value" {
+  var rng = random.new(2027)
+  pair = Scan.of_yes_no(five_species(), edit rng).items[0]
+  expect pair.summary(:low, 4)
+    == "observed 0, expected 1.5988, effect size -2.1244, low p = 0.0551, adjusted p = 0.4072"
+  expect pair.summary(:low, 9).ends_with("low p = 0.055100000, adjusted p = 0.407200000")
+}
+
+test "a cell's summary has three places by default" {
+  var rng = random.new(2027)
+  cells = Scan.of_counts(three_by_three(), edit rng, 999).items
+  expect cells[2].summary(:two_sided)
+    == "observed 5, expected 10.400, effect size -2.433, two-sided p = 0.020, adjusted p = 0.083"
+  expect cells[7].summary(:low)
+    == "observed 12, expected 12.090, effect size -0.040, low p = 0.572, adjusted p = 1.000"
+}
+
+test "an item's two p-values are rounded alike" {
+  var rng = random.new(1)
+  cell = Scan.of_counts(CountTable.new([[3, 1], [1, 3]]), edit rng, 2, [(0, 0)]).items[0]
+  expect cell.summary(:high)
+    == "observed 3, expected 2.500, effect size 0.707, high p = 0.667, adjusted p = 0.667"
+  expect cell.summary(:high, 1)
+    == "observed 3, expected 2.5, effect size 0.7, high p = 0.7, adjusted p = 0.7"
+}
+
+test "an item's summary leaves out what it doesn't have, and writes a huge count exactly" {
+  var rng = random.new(2027), twin = random.new(2027)
+  pair = Scan.of_yes_no(YesNoTable.new([[1, 1], [1, 0]]), edit rng).items[0]
+  expect pair.summary(:low) == "observed 1, expected 1.000, low p = 1.000, adjusted p = 1.000"
+
+  cell = Scan.of_counts(CountTable.new([[4611686018427387905]]), edit twin, 0).items[0]
+  expect cell.summary(:low) == "observed 4611686018427387905, low p = 1.000, adjusted p = 1.000"
+}
+
+test "an item beyond every sample doesn't get a summary with a p-value of 0" {
+  var rng = random.new(2027)
+  cell = Scan.of_counts(CountTable.new([[40, 0], [0, 40]]), edit rng).items[0]
+  expect cell.summary(:high).ends_with(", high p < 0.001, adjusted p < 0.001")
+  expect cell.summary(:high, 4).ends_with(", high p = 0.0001, adjusted p = 0.0001")
+}
+
+// Reads a part such as "low p = 0.055". A bound is read as half of it, which is below any p-value
+// that's shown in full.
+fn shown_p(part: Str) -> F64 {
+  number = part.words().last()?.to_float() else panic("{part} doesn't end in a number")
+  if part.contains(" p < ") { number / 2.0 } else { number }
+}
+
+test "every item has a summary, whose adjusted p-value isn't below its own" (seed: Int) {
+  var rng = random.new(seed)
+  cells = random_cells(rng.below(6), rng.below(14), edit rng)
+  weight = each(3, 1 << 55)
+  counts = CountTable.new(cells.map(row => row.map(cell => cell * weight)))
+  samples = rng.below(60)
+  items = Scan.of_yes_no(YesNoTable.new(cells), edit rng, samples).items
+    + Scan.of_counts(counts, edit rng, samples).items
+
+  for item in items {
+    for side in Side.all {
+      line = item.summary(side, 1 + rng.below(9))
+      expect not line.contains("NaN") and not line.contains("Infinity")
+      [.., own, adjusted] = line.split(',').list() else panic("{line} has too few parts")
+      expect adjusted.starts_with(" adjusted p ") and 0.0 < shown_p(own) <= shown_p(adjusted) <= 1.0
+    }
+  }
+}
+
+test "an item's summary doesn't accept a count of places that isn't from 1 to 9" {
+  places = each(0, -1, 10)
+  sim.allow_panics(1)
+  expect tasks.isolated(f: () => {
+    var rng = random.new(55)
+    Scan.of_counts(three_by_three(), edit rng, samples: 9).items[0].summary(:low, places)
   }) fails tasks.StopReport { .. }
 }
