@@ -323,9 +323,11 @@ fn finite(number: F64) -> F64? {
   if number.is_finite() { number } else { none }
 }
 
-// One line for a paper, such as "observed 16.125, expected 4.118, effect size 4.064, high p =
-// 0.006". A p-value that would round to zero is given as a bound, as in "high p < 0.001".
+// One line for a paper: "observed 16.125, expected 4.118, effect size 4.064, high p = 0.006".
+// A p-value that would round to zero is given as a bound, as in "high p < 0.001".
 pub fn Ranking.summary(self, side: Side, places: Places = default_places) -> Text {
+  claim never panics
+
   p = match side {
     :low => @p_low()
     :high => @p_high()

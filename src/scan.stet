@@ -11,7 +11,7 @@ import ./ranking { default_samples, keeps_spacing }
 import ./sample { Origin }
 import ./sampler { Sampler }
 import ./side { Side }
-import ./summary { Places, default_places, p_text, summary_line }
+import ./summary { Places, default_places, p_text, p_units, rounding_keeps_order, summary_line }
 import ./tally { Tally }
 import ./yes_no { YesNoTable }
 
@@ -227,6 +227,15 @@ pub fn Item.effect_size(self) -> F64? { @deviations_above_mean }
 // One line for a paper, like a ranking's, that ends with the adjusted p-value for the same side. It
 // leaves out the position, so that the caller can put their own names in front.
 pub fn Item.summary(self, side: Side, places: Places = default_places) -> Text {
+  claim never panics
+
   line = summary_line("{@number}", @mean(), @effect_size(), side, @own(side), places)
   "{line}, adjusted {p_text(@adjusted(side), places)}"
+}
+
+// The adjusted p-value isn't below the item's own, even once they're rounded for a summary.
+pub proof fn rounded_adjusted_is_not_below_own(item: Item, side: Side, places: Places) {
+  claim p_units(item.own(side), places) <= p_units(item.adjusted(side), places)
+
+  rounding_keeps_order(item.own(side), item.adjusted(side), places)
 }

@@ -30,10 +30,25 @@ internal fn number_text(number: F64, places: Places) -> Text {
 
 // A p-value is never 0, so one that would show as zero is given as a bound.
 internal fn p_text(p: F64, places: Places) -> Text {
-  rounded = rounded_p(p, places)
-  if rounded == 0.0 { "p < 0.{1.zero_pad(places)}" } else { "p = {rounded.to_fixed(places)}" }
+  units = p_units(p, places)
+  if units == 0.0 {
+    "p < 0.{1.zero_pad(places)}"
+  } else {
+    "p = {(units / units_in_one(places)).to_fixed(places)}"
+  }
 }
 
-// A p-value is a fraction that's often exactly halfway, as 55 in 10,000 is at three places. Its
-// float may be just under that, so the next one is rounded, and a half never favors the table.
-fn rounded_p(p: F64, places: Places) -> F64 { p.nextafter(2.0).round_to(places) }
+// Rounds a p-value to whole units of the last place. It's a fraction that's often exactly halfway,
+// as 55 in 10,000 is at three places. Its float may be just under that, so it's raised a little
+// first, and a half never favors the table.
+internal fn p_units(p: F64, places: Places) -> F64 {
+  (p * (1.0 + F64.epsilon()) * units_in_one(places)).round()
+}
+
+fn units_in_one(places: Places) -> F64 { F64(10.pow(places)) }
+
+// Rounding never puts two p-values the other way round.
+internal proof fn rounding_keeps_order(smaller: F64, larger: F64, places: Places) {
+  require 0.0 < smaller <= larger <= 1.0
+  claim p_units(smaller, places) <= p_units(larger, places) by { cases places }
+}
