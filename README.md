@@ -69,6 +69,38 @@ Cell (0, 0) stands out: 0.0005 adjusted
 - It only allows for the items that you scan. A shorter list makes a real pattern easier to find, but choose it before you look at the table.
 - It says nothing about a table that has a real pattern. The totals tie the items together, so one that really stands out can make others stand out too.
 
+## Writing up a result
+A ranking, or an item of a scan, gives a one-line `summary` on a side. An item's line doesn't give its position, so put your own names in front.
+```stet
+import you/margins { Scan, YesNoTable }
+import random
+
+fn main() {
+  species = ["Wren", "Robin", "Thrush", "Finch"]
+  observed = YesNoTable.new([
+    [1, 1, 1, 1, 1, 1, 1, 0, 0, 0, 0, 0, 0, 0],
+    [1, 1, 1, 1, 1, 1, 1, 0, 0, 0, 0, 0, 0, 0],
+    [1, 0, 0, 0, 0, 0, 0, 1, 1, 1, 1, 1, 0, 0],
+    [0, 1, 0, 0, 0, 0, 0, 1, 0, 0, 1, 1, 1, 1],
+  ])
+
+  var rng = random.new(2027)
+  for pair in Scan.of_yes_no(observed, edit rng).findings(:high, 0.05) {
+    (first, second) = pair.position
+    Console.print("{species[first]} and {species[second]}: {pair.summary(:high)}")
+    Console.print("With four places: {pair.summary(:high, places: 4)}")
+  }
+}
+```
+```text
+Wren and Robin: observed 7, expected 2.795, effect size 4.430, high p < 0.001, adjusted p < 0.001
+With four places: observed 7, expected 2.7954, effect size 4.4303, high p = 0.0001, adjusted p = 0.0002
+```
+- "Expected" is the mean of the samples. If there's no mean, or no effect size, that part is left out. A ranking's line has no adjusted p-value.
+- An item's observed number is exact. The others are rounded to the nearest, with three `places` unless you ask for another count from 1 to 9. Any other count is refused as a bad tolerance is, so use `Places.of(number)` on a number from outside.
+- A p-value is never 0, so one that would round to zero is written as a bound, as in `p < 0.001`.
+- No number has an exponent or a thousands separator, and a zero has no minus sign. An infinite observed value is `Infinity` or `-Infinity`.
+
 ## Drawing tables from totals
 ```stet
 import you/margins { Chain, CountTable, Totals, YesNoTable }
@@ -114,6 +146,7 @@ Rows and columns are numbered from 0. The same `random.Rng` state gives the same
 | `Scan.of_counts(observed, edit rng, samples:, items:)` | Scans a table's cells. An item's number is the cell's count. |
 | `Scan.of_yes_no(observed, edit rng, samples:, spacing:, items:)` | Scans a table's pairs of rows. An item's number is how many columns they share. |
 | `scan.findings(side, level)` | Lists the items whose adjusted p-value on that side (`:low`, `:high` or `:two_sided`) is at most the level. They're ordered by it, then by their own p-value, then by position. |
+| `ranking.summary(side, places:)`, `item.summary(side, places:)` | Sums up the result on that side in one line of text, with no line break. |
 
 A `Sample` has a `table` and an `origin`, which is `:independent`, or `:chain(trades)` with the number of trades since the sample before.
 
@@ -174,6 +207,10 @@ For all four kinds of ranking, it's only tested that each value is your statisti
 - Every p-value is above 0, and an adjusted one is never below the item's own, nor above 1. For the low and the high side, and for the limit of 1, this rests on a check in the next section.
 - The findings are exactly the items whose adjusted p-value is at most the level, in the order described, and each one's own p-value is at most the level too. Working out the p-values, and picking those of the side that you asked for, are only tested.
 
+**Summaries**
+- Asking a ranking or an item for a summary never fails or panics, on any side and with any count of places from 1 to 9.
+- Once they're rounded, an item's adjusted p-value is still not below its own. Writing those two into the line is only tested.
+
 The compiler also refuses any use of a clock or of the system's random numbers in these calls, so your `random.Rng` is their only source of chance, unless your statistic has one of its own.
 
 ## What's checked on every call
@@ -192,5 +229,6 @@ Indexes and sums that the compiler couldn't prove safe are checked too, and woul
 - That a scan with no list has every item, that each gets what ranking it alone gives, and that the adjusted p-values are those of a slow model that keeps every number.
 - That a random table seldom has a finding. Sets of 2,000 random tables are scanned, with a chain that barely moves too. In generated sets of tables, with each taken as yours in turn, the share that has a finding is never above the level.
 - That a level outside its range isn't accepted, and that a scan of 200 by 100 finds a planted pair in at most six times a ranking's time. Its memory was measured by hand.
+- A summary's wording and its rounding, that it never shows a p-value as zero, and that a count of places outside its range isn't accepted. The rounding of p-values is compared with exact fractions.
 - The statistics, the mean and the effect size, against plain sums. The tests include published p-values for the finches and for a survey.
 - That the same random numbers repeat the samples, that the examples above give what they show, and the place and the wording in a `TotalsError` or a `TableError`, and the problem and the wording in an `ItemError`.

@@ -34,6 +34,23 @@ test "the README's scans give the findings that it shows" {
     == [((0, 0), 0.0005)]
 }
 
+test "the README's finding gets the summaries that it shows" {
+  observed = YesNoTable.new([
+    [1, 1, 1, 1, 1, 1, 1, 0, 0, 0, 0, 0, 0, 0],
+    [1, 1, 1, 1, 1, 1, 1, 0, 0, 0, 0, 0, 0, 0],
+    [1, 0, 0, 0, 0, 0, 0, 1, 1, 1, 1, 1, 0, 0],
+    [0, 1, 0, 0, 0, 0, 0, 1, 0, 0, 1, 1, 1, 1],
+  ])
+
+  var rng = random.new(2027)
+  found = Scan.of_yes_no(observed, edit rng).findings(:high, 0.05)
+  expect found.map(pair => pair.position) == [(0, 1)]
+  expect found[0].summary(:high)
+    == "observed 7, expected 2.795, effect size 4.430, high p < 0.001, adjusted p < 0.001"
+  expect found[0].summary(:high, places: 4)
+    == "observed 7, expected 2.7954, effect size 4.4303, high p = 0.0001, adjusted p = 0.0002"
+}
+
 test "the README's totals give the tables that it shows" {
   var rng = random.new(2027)
   given = Totals.new(rows: [2, 1, 2], columns: [2, 2, 1])
