@@ -35,4 +35,4 @@
 - A level that isn't above 0 and at most 1 is refused by its type, as a bad tolerance is.
 - A count of places that isn't from 1 to 9 is refused by its type too.
 - In a summary, a p-value that's exactly halfway is rounded up, as 0.0055 is to 0.006. The observed value, the mean and the effect size are rounded as `to_fixed` does it: a half goes away from zero, but 2.675 is stored as a little less, and gives 2.67.
-- An item's mean is a float, so for counts of 16 digits or more, the last digits of `expected` can be off, though `observed` is exact.
+- An item's mean is a float, so only the first 15 or so digits of a summary's `expected` are sure, though its `observed` is exact.
