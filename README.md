@@ -177,11 +177,12 @@ The defaults are still too short where one row has hundreds of entries to trade,
 A scan makes its samples twice, so that it needn't keep them. A default scan of 200 species by 100 sites takes 2.5 to 5 times as long as ranking it by C-score, which is 3 to 9 s, and about 10 MB. In general it needs about 250 bytes for each item, and up to about 50 for each different number in each pool. That adds up when counts are so large that they seldom repeat: 30 by 30 counts took 180 MB when they were under a million, and 480 MB when they were under 10^15.
 
 ## What's proved
-These hold for every call that returns, whatever the random numbers are.
+These hold whatever the random numbers are. Apart from the summaries, they don't promise that a call never panics. Nor do they promise fair samples, which every p-value and finding depends on. Fairness is only tested.
 
 **Tables**
 - Every table that's drawn, built or reached by trades has exactly the given row and column totals. No cell is negative, and a yes-or-no table's are all 0 or 1. For `with_totals`, this rests on the check in the next section.
-- `Totals.new` accepts exactly the totals described above. The two tables' `new` accept exactly the cells that have equally long rows, no negative cell and a sum that fits in an Int, and for a `YesNoTable`, only 0 and 1.
+- `Totals.new` accepts totals exactly when none is negative, and the rows and the columns have the same sum, which fits in an Int.
+- `CountTable.new` accepts cells exactly when the rows are equally long, no cell is negative and their sum fits in an Int. `YesNoTable.new` also needs every cell to be 0 or 1.
 
 **Refusals**
 - `with_totals` never refuses totals that some yes-or-no table has. The rows that a refusal names really do need more yeses than the columns can give them, and its two numbers are right.
@@ -190,26 +191,29 @@ These hold for every call that returns, whatever the random numbers are.
 **Chains**
 - A draw of counts says that it's independent, and a chain's sample says that it came from a chain. The number in its `origin` is the number of trades that were made for it, including those that changed nothing.
 - A chain uses the `spacing` and the `warm_up` that you give it, unless there's nothing to trade. The defaults' sizes are only tested.
-- The rows that a chain leaves out are the same in every table with those totals, and it only makes no trades if no other table has them. How it pairs the other rows is only tested.
+- A chain leaves a row out of its trades only if the totals fix all of that row's cells. It makes no trades at all only if they fix the whole table. How it pairs the other rows is only tested.
 
 **Rankings**
 - A ranking has as many values as you asked for, and says rightly whether they came from a chain. Its draws and its chains have the totals that you gave.
-- A ranking of counts makes a fresh draw for each sample. A ranking from totals ranks the observed value that you gave.
-- A yes-or-no ranking makes as many trades for each sample as its `origin` says, which is the `spacing` if you gave one and there's anything to trade. `of_yes_no_totals` also makes the `warm_up` that you gave. That's a count of all its trades, and not of those between each two samples.
+- A ranking of counts makes as many draws as it has samples. A ranking from totals ranks the observed value that you gave.
+- A yes-or-no ranking's `origin` has the `spacing` that you gave, unless there's nothing to trade. Its trades add up to that many for each sample, plus the `warm_up` that you gave `of_yes_no_totals`. That they're spread evenly between the samples is only tested.
 - `below`, `tied` and `above` count the values exactly, with those within the `tolerance` that you gave as ties. The default's size is only tested.
-- Whatever the tolerance, `p_low()` and `p_high()` count the ties and the observed table against it, so they're never smaller than a count with no tolerance gives. `p_two_sided()` is twice the smaller of them, and at most 1. All three are above 0. Whether they're valid also depends on fair samples, which are only tested.
+- Whatever the tolerance, `p_low()` and `p_high()` count the ties and the observed table against it, so they're never smaller than a count with no tolerance gives. `p_two_sided()` is twice the smaller of them, and at most 1. All three are above 0.
 
-For all four kinds of ranking, it's only tested that each value is your statistic of the right table, and that a ranking fails only for a NaN, impossible totals or your statistic's own failure.
+For all four kinds of ranking, it's only tested that each value is your statistic of the right table. That includes the `observed` value when you give a table. It's also only tested that a ranking fails just for a NaN, impossible totals or your statistic's own failure.
 
 **Scans**
 - A list is refused exactly when an entry is outside the table, repeats an item or pairs a row with itself. The refusal names the first such entry, and leaves your random numbers untouched. Otherwise the items are the ones listed, in that order.
-- Each item is counted against as many samples as you asked for. A scan says that they're independent for counts, and from a chain with the `spacing` that you gave for yes-or-no, unless there's nothing to trade. That they're the samples of a ranking is only tested.
-- Every p-value is above 0, and an adjusted one is never below the item's own, nor above 1. For the low and the high side, and for the limit of 1, this rests on a check in the next section.
-- The findings are exactly the items whose adjusted p-value is at most the level, in the order described, and each one's own p-value is at most the level too. Working out the p-values, and picking those of the side that you asked for, are only tested.
+- Each item's `below`, `tied` and `above` add up to the number of samples that you asked for.
+- A scan of counts says that its samples are independent. A yes-or-no scan says that they're from a chain, with the `spacing` that you gave unless there's nothing to trade.
+- Every p-value is above 0, and an adjusted one is never below the item's own, nor above 1. This rests in part on a check in the next section.
+- The findings are exactly the items whose adjusted p-value is at most the level, in the order described, and each one's own p-value is at most the level too.
+
+It's only tested that a scan takes the samples that a ranking would, and that each item's `number`, `below`, `tied`, `above` and p-values are right. It's also only tested that findings and summaries use the side that you asked for.
 
 **Summaries**
 - Asking a ranking or an item for a summary never fails or panics, on any side and with any count of places from 1 to 9.
-- Once they're rounded, an item's adjusted p-value is still not below its own. Writing those two into the line is only tested.
+- Rounding never puts an item's adjusted p-value below its own. That they're rounded correctly, and that the line shows those two, is only tested.
 
 The compiler also refuses any use of a clock or of the system's random numbers in these calls, so your `random.Rng` is their only source of chance, unless your statistic has one of its own.
 
