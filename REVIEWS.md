@@ -43,3 +43,36 @@ Each of these is as a ticket, README.md or NOTES.md says, but could hurt a user.
 - I compared 3,000 scans of small random tables with a model in exact fractions, written from README.md. They were of both kinds, with 0 to 199 samples, many ties, empty rows, and counts of up to 3 × 10^17. Every sample kept its totals, and each scan left the random numbers as a ranking does. All 65,544 adjusted p-values matched, and so did the p-values in their summaries, with 1 to 9 places. Means and effect sizes were right to within one in the last place, or to 14 digits.
 - Summaries of rankings with 0 and 1 samples, with infinite values, and with statistics scaled by 10^300, 10^21, 10^-300, the smallest float and -0.
 - In a copy, I put the system's random numbers into a draw, a ranking and a scan, and the clock into a ranking. The compiler refused each, as README.md says.
+
+## 2027-01-07, a second review, at 7ee856d
+This one looked where the first didn't: at the draws of counts, at other shapes of yes-or-no table, and at the package as another project uses it. The code hasn't changed, so the findings above still stand.
+
+### Bugs
+
+**1. The defaults don't forget a large nested table that has one stray yes.** `Chain`'s early samples aren't fair, and a default ranking's effect size is far off. Unlike bug 1 above, this needs no identical rows, and swapping the rows and columns doesn't cure it.
+- **Input.** An n by n table with a yes in row i and column j when j ≤ i, and one more in row 0 and column n - 1. The statistic counts the strays, which are the yeses with j > i.
+- **Right answer.** Of the tables with these totals, C(n - 2 + d, 2d) have d + 1 strays. I checked that by listing every table for n = 4, 6 and 8. It gives the fair figures below. README.md says that the defaults "serve a nearly nested table", and that they're tested on staircases of up to 1,000 rows. The only shortfall that it names is a row with hundreds of entries to trade, but any two rows here can only ever trade one.
+- **What it did,** with the default spacing and warm-up. The chains' figures are means over the seeds 0 to 99.
+
+  | | n = 500 | n = 1,000 | n = 2,000 |
+  |-|-|-|-|
+  | Strays in a fair table, and their standard deviation | 224 ± 9 | 447 ± 13 | 895 ± 19 |
+  | Strays in `Chain`'s first sample, started from the table | 210 | 365 | 550 |
+  | The most in any of those 100 first samples | 237 | 412 | 649 |
+  | Strays in its eleventh sample | 223 | 427 | 750 |
+  | The table's true effect size | | -33.4 | -47.3 |
+  | `Ranking.of_yes_no`'s effect size, with 9,999 samples and the seed 2027 | | -19.7 | -18.0 |
+
+  With 999 samples, the effect size for n = 1,000 was -7.5.
+- **From totals, it depends on the order of the rows.** In the order above, a chain from `with_totals` is fine. For n = 1,000, let row r be the staircase's row 381 × r modulo 1,000, and its first sample averages 375 strays. A random order did the same.
+- **How far it goes.** I saw no false alarm. `of_yes_no`'s p-values stay valid, and its effect size came out too near 0. But `of_yes_no_totals` can make a table look more remarkable than it is. For n = 4,000, with row 1,529 × r modulo n as row r, a value of 1,789 has a true high p-value of 0.51. With 99 samples and the seeds 0 to 2, it got 0.19, 0.16 and 0.25. README.md's n × m spacing and warm-up cured the first sample for n = 1,000, but that spacing is 200 times the default.
+
+### For the owner to decide
+1. **One widespread species can make a chain hundreds of times slower,** where README.md says tens. This is item 7 above, and it grows with the table. In a table of 5,000 by 5,000 with one random yes in each row, making row 0 half full took a sample from 9 ms to 2 s. At that rate a default ranking goes from a minute and a half to over five hours, with no warning.
+2. **A ranking and a scan of the same samples can print different `expected` values,** when the mean is exactly halfway. NOTES.md allows them to differ by rounding, but it also says that a half goes away from zero. Take pair (0, 1) of README.md's table of 5 by 8, with the seed 246, 1,000 samples and two places. The samples add up to 1,625, and the item shows `expected 1.63`, but the ranking shows `expected 1.62`. With 10,000 samples and three places, the two differed for 14 of 300 seeds. With the default 9,999, they differed for none.
+
+### Also tried, with nothing wrong
+- **Draws of counts** matched the exact chances for some 650 sets of 2 by 2 totals, with 400,000 draws each. Those included very lopsided totals, and grand totals from 26 to about the largest Int. Fifteen sets with huge cells matched the normal curve, and 40 sets of up to 3 by 3 or 2 by 4 matched Fisher's formula table by table.
+- **Default chains** gave about the same first samples from the table as from `with_totals`, for ten noisy tables of up to 2,000 rows or columns. They were steeply nested, tall, wide, or had a few common species among many rare ones. For five tables made of two strong blocks, `of_yes_no` and `of_yes_no_totals` gave the same effect size, to within about 1%.
+- **As another project's dependency,** added by `stet add`, it built and its claims proved. I tried a stored chain, a statistic that fails, a ranking inside a statistic, rankings in several tasks at once, an empty list of items, and tables with no rows, no columns, or 64, 65 or 128 columns. Built for JavaScript, that program printed the same bytes as it did natively.
+- **Draws of counts are as fast as README.md says,** for counts from under 10 to 10^15.
