@@ -21,7 +21,7 @@
 - `mean()` is none if there are no samples or one is infinite. `effect_size()` is also none if the samples are all tied with each other, the observed value is infinite, or the answer is too large for a float. It's negative for a value below the mean.
 - A trade that changes nothing still counts as a trade.
 - A row is left out of trades if it has only the full columns, or every column that isn't empty. If fewer than two rows remain, the table is the only one with its totals, and each sample is that table, with the origin `:chain(0)`.
-- The default spacing is 5 trades for each row that can trade, or more if one row can trade far more entries than the average. The default warm-up is 20 times that, whatever spacing is given.
+- The default spacing is 5 trades for each row that can trade, or more if one row can trade far more entries than the average. Giving a spacing doesn't change the default warm-up.
 - A chain's first sample counts the warm-up among its trades. A ranking's origin gives just the spacing.
 - A table may have no rows or no columns. `new` can't tell the width of a table with no rows, and takes it as 0.
 - Trades are always between rows, even where a few widespread species make that slower than trading between columns.

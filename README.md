@@ -166,13 +166,52 @@ A `Scan` has its `items`, the number of `samples` and their `origin`. An `Item` 
 3. An item's adjusted low p-value is the share of the tables in which some scanned item is at least as extreme as this one is in yours.
 4. The high side mirrors that. For two-sided, each number takes its more extreme side, and the share is raised to the item's own two-sided p-value if that's larger.
 
-**How far to trust a chain.** Neighboring samples resemble each other, and the default `spacing` and `warm_up` are rules of thumb. `Ranking.of_yes_no` doesn't depend on them to be valid, since it uses Besag and Clifford's serial test: too short a spacing can hide a pattern, but doesn't make false alarms more common than the p-value says. `Chain` and `of_yes_no_totals` do depend on them, so raise both and see that your answer stays the same.
+## How far to trust a chain
+Neighboring samples resemble each other. The default `spacing` and `warm_up` are rules of thumb, no default suits every table, and a call gives no warning when they're too short.
+- `Chain` and `of_yes_no_totals` depend on them. If they're too short, the samples resemble the start and each other, and a ranking can give a false alarm.
+- `Ranking.of_yes_no` and `Scan.of_yes_no` use Besag and Clifford's serial test. Too short a spacing can hide a pattern, but doesn't make false alarms more common than the p-value says. **The mean and the effect size can still be far off, even though the p-values are valid.**
 
-Each trade picks any row. Half of the time its partner is any other row, and otherwise it's one with the same total or the next larger one (the next smaller, for the fullest rows). That lets the defaults serve a nearly nested table, where only rows with similar totals have anything to trade.
+Each trade picks any row. Half of the time its partner is any other row, and otherwise it's one with the same total or the next larger one (the next smaller, for the fullest rows). That helps with some nearly nested tables, where only rows with similar totals have anything to trade. The defaults are known to be too short for these, and may be for others:
+- **Many identical rows,** which take most of the trades and change nothing. With 3,000 of them added to a staircase of 20 rows, a statistic whose mean is 5 averaged 8.4 in a chain's first sample, or 1.6 starting from the totals. Ranked from the totals with 99 samples, a value whose true p-value is 0.17 was significant at 0.05 for 162 of 200 seeds.
+- **A large nested table with a stray yes.** At 1,000 by 1,000, with one yes in the far corner, the first sample averaged 365 yeses above the diagonal, where a fair table has 447. `of_yes_no` gave an effect size of -19.7, where the true one is -33.4.
+- **A widespread species among rows that share a large core of islands.** It has hundreds of entries to trade, and each trade can only move a few. In one such table of about 300 rows, it kept 186 of its 300 islands outside the core in the first sample, where a fair table leaves it 150. At 1,000 rows it kept 824 in place of 500.
 
-The defaults are still too short where one row has hundreds of entries to trade, and each trade can only move a few, as with a widespread species among rows that share a large core of islands. In one such table of about 300 rows, that species kept 186 of its 300 islands outside the core in the first sample, where a fair table leaves it 150. At 1,000 rows it kept 824 in place of 500. There `Chain`'s samples resemble its start and each other, and `of_yes_no_totals` can give a false alarm. With n rows and m columns, give a `spacing` of n × m and a `warm_up` of five times that, or use `of_yes_no` if you have the table. Swapping the rows and columns also cured those two tables.
+**For any table, raise the spacing and the warm-up tenfold together, until the answer stops moving.** The default spacing is `Chain.new(table).spacing`, and the default warm-up is 20 times that. If you only have totals, `YesNoTable.with_totals` gives a table with the same defaults. `of_yes_no` and scans have no warm-up, so just raise their spacing.
+```stet
+import you/margins { Chain, Ranking, Spacing, YesNoTable }
+import random
 
-**Speed.** On one core, a draw of counts takes 0.1 to 0.4 microseconds a cell, however large the counts are. A yes-or-no sample at the default spacing takes about 15 microseconds at 50 by 50, 6 ms at 1,000 by 1,000 (a fifth full), and 0.13 s at 10,000 by 10,000 (a hundredth full). A few rows that are far fuller than the rest, such as widespread species among rare ones, raise the default spacing, and can make a large table tens of times slower. Swapping its rows and columns avoids that, if the columns' totals are more even. `c_score()` looks at every pair of rows, so on a tall table it takes longer than the sampling does.
+// In a fair table, these ten cells are ten coin tosses.
+fn heads(found: YesNoTable) -> F64 {
+  F64(List.filled_by(10, step => 2 * step).count(at => found.has(at, at)))
+}
+
+fn main() {
+  // A staircase of 20 rows, and ten sets of 100 identical rows.
+  var cells = List.filled_by(20, i => List.filled_by(20, j => Int(j / 2 < i / 2 or i == j)))
+  for width in 2..=20 by 2 { cells.grow_by(100, List.filled_by(20, j => Int(j < width))) }
+  totals = YesNoTable.new(cells).totals
+
+  default_spacing = Chain.new(YesNoTable.with_totals(totals)).spacing
+  for factor in [1, 10, 100] {
+    // The default is 0 if there's nothing to trade, and then this is none.
+    spacing = Spacing.of(factor * default_spacing)
+    warm_up = factor * 20 * default_spacing
+    var rng = random.new(2027)
+    ranking = Ranking.of_yes_no_totals(totals, 7.0, heads, edit rng, samples: 99, spacing, warm_up)
+    Console.print("{ranking.origin}: {ranking.summary(:high, places: 2)}")
+  }
+}
+```
+```text
+from a chain, 4,600 trades apart: observed 7.00, expected 4.49, effect size 1.81, high p = 0.03
+from a chain, 46,000 trades apart: observed 7.00, expected 4.75, effect size 1.38, high p = 0.15
+from a chain, 460,000 trades apart: observed 7.00, expected 4.74, effect size 1.46, high p = 0.15
+```
+Here the defaults give a false alarm, and the last two answers agree. Each step takes ten times as long. An answer always moves a little by chance, and more samples make that smaller. If the samples hardly differ from each other, the chain may not have begun to move, so go on a step further.
+
+## Speed and memory
+On one core, a draw of counts takes 0.1 to 0.4 microseconds a cell, however large the counts are. A yes-or-no sample at the default spacing takes about 15 microseconds at 50 by 50, 6 ms at 1,000 by 1,000 (a fifth full), and 0.13 s at 10,000 by 10,000 (a hundredth full). A few rows that are far fuller than the rest, such as widespread species among rare ones, raise the default spacing, and can make a large table tens or hundreds of times slower. Swapping its rows and columns avoids that, if the columns' totals are more even. `c_score()` looks at every pair of rows, so on a tall table it takes longer than the sampling does.
 
 A scan makes its samples twice, so that it needn't keep them. A default scan of 200 species by 100 sites takes 2.5 to 5 times as long as ranking it by C-score, which is 3 to 9 s, and about 10 MB. In general it needs about 250 bytes for each item, and up to about 50 for each different number in each pool. That adds up when counts are so large that they seldom repeat: 30 by 30 counts took 180 MB when they were under a million, and 480 MB when they were under 10^15.
 
@@ -228,7 +267,7 @@ Indexes and sums that the compiler couldn't prove safe are checked too, and woul
 - That draws of counts are fair. Small tables are compared with Fisher's formula, and those of up to 10,000 cells with their known mean and spread. The chances are worked out in floating point, so they can be off by up to about one part in 10,000 when the totals near the largest Int, and by far less at ordinary sizes.
 - That chains are fair. Small tables are compared with a list of every possible table, and ones of 600 by 3, 3 by 600 and a sparse 130 by 130 with exact chances. That covers how a trade deals the entries, since the proofs only say that it keeps the totals.
 - That any two rows that can trade may be paired, with the chances given above, so that trades can reach every table.
-- That `of_yes_no` stays valid when its chain barely moves, and that the defaults forget a small table, and nearly nested staircases of up to 1,000 rows. The advice above for a widespread species is tested on a table of about 400 rows.
+- That `of_yes_no` stays valid when its chain barely moves, and that the defaults forget a small table, and staircases of up to 1,000 rows that have no identical rows and no stray yes. That ten times the defaults forget one table of each of the three kinds above. Nothing shows that the tenfold rule settles on the right answer for every table.
 - That the default tolerance keeps the ties of chi-square, and of a G of 1 or more, on 2 by 2 tables of up to 4,000 items. That a tolerance changes no sample, and that one outside its range isn't accepted.
 - That a scan with no list has every item, that each gets what ranking it alone gives, and that the adjusted p-values are those of a slow model that keeps every number.
 - That a random table seldom has a finding. Sets of 2,000 random tables are scanned, with a chain that barely moves too. In generated sets of tables, with each taken as yours in turn, the share that has a finding is never above the level.

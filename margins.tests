@@ -64,3 +64,29 @@ test "the README's totals give the tables that it shows" {
       and traded.origin == :chain(trades)
   }
 }
+
+fn heads(found: YesNoTable) -> F64 {
+  F64(List.filled_by(10, step => 2 * step).count(at => found.has(at, at)))
+}
+
+test "the README's answer stops moving as its spacing and warm-up are raised tenfold" {
+  set_time_limit(120s)
+  var cells = List.filled_by(20, i => List.filled_by(20, j => Int(j / 2 < i / 2 or i == j)))
+  for width in 2..=20 by 2 { cells.grow_by(100, List.filled_by(20, j => Int(j < width))) }
+  given = YesNoTable.new(cells).totals
+
+  default_spacing = Chain.new(YesNoTable.with_totals(given)).spacing
+  lines = [1, 10, 100].map(factor => {
+    spacing = Spacing.of(factor * default_spacing)
+    warm_up = factor * 20 * default_spacing
+    var rng = random.new(2027)
+    found = Ranking.of_yes_no_totals(given, 7.0, heads, edit rng, samples: 99, spacing, warm_up)
+    "{found.origin}: {found.summary(:high, places: 2)}"
+  })
+
+  expect lines == [
+    "from a chain, 4,600 trades apart: observed 7.00, expected 4.49, effect size 1.81, high p = 0.03",
+    "from a chain, 46,000 trades apart: observed 7.00, expected 4.75, effect size 1.38, high p = 0.15",
+    "from a chain, 460,000 trades apart: observed 7.00, expected 4.74, effect size 1.46, high p = 0.15",
+  ]
+}

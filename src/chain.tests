@@ -1,5 +1,7 @@
 import random
-import ./helpers { diagonal, fits, ln_factorials, random_cells, splits_of, staircase, tables_with }
+import ./helpers {
+  diagonal, fits, ln_factorials, nested, random_cells, splits_of, staircase, tables_with,
+}
 
 test "a chain visits every table equally often" {
   totals = each(
@@ -211,6 +213,12 @@ fn is_in_core_table(row: Int, column: Int, size: Int) -> Bool {
   if row == size { column < 2 * size } else { column == 3 * size }
 }
 
+// The first step of the README's rule for a table that the defaults may not suit.
+fn tenfold_chain(start: YesNoTable) -> Chain {
+  spacing = 10 * Chain.new(start).spacing
+  Chain.new(start, spacing, warm_up: 20 * spacing)
+}
+
 // The core makes every row look free, so the defaults give the widespread species too few trades.
 test "a widespread species among rows with a large core is forgotten, as the README advises" {
   set_time_limit(120s)
@@ -220,11 +228,10 @@ test "a widespread species among rows with a large core is forgotten, as the REA
     Int(is_in_core_table(row, column, size))
   }))
 
-  area = cells.size * cells[0].size
   var chain = if is_swapped {
     Chain.new(YesNoTable.new(List.filled_by(cells[0].size, at => cells.map(row => row[at]))))
   } else {
-    Chain.new(YesNoTable.new(cells), spacing: area, warm_up: 5 * area)
+    tenfold_chain(YesNoTable.new(cells))
   }
 
   var rng = random.new(34), kept = 0
@@ -235,6 +242,57 @@ test "a widespread species among rows with a large core is forgotten, as the REA
 
   // It keeps about half of its own islands, with a standard deviation of 7.
   expect 170 < kept < 230
+}
+
+// Averages a statistic of the chain's first sample, over the seeds from 0 up to `seeds`.
+fn mean_of_first_samples(start: Chain, seeds: Int, statistic: fn(YesNoTable) -> Int) -> F64 {
+  var sum = 0
+  for seed in 0..seeds {
+    var chain = copy start, rng = random.new(seed)
+    sum += statistic(chain.next(edit rng).table)
+  }
+
+  F64(sum) / F64(seeds)
+}
+
+// The added rows are the same in every table, so the staircase still has ten fair coins. But they
+// take nearly all the trades.
+test "a staircase among many identical rows is forgotten with ten times the defaults" {
+  set_time_limit(300s)
+  is_from_totals = each(false, true)
+  var cells = staircase(20)
+  for width in 2..=20 by 2 {
+    cells.grow_by(300, List.filled_by(20, column => Int(column < width)))
+  }
+
+  observed = YesNoTable.new(cells)
+  start = if is_from_totals { YesNoTable.with_totals(observed.totals) } else { observed }
+  expect Chain.new(start).spacing == 13_600
+
+  heads = mean_of_first_samples(tenfold_chain(start), 50, found => {
+    List.filled_by(10, step => 2 * step).count(at => found.has(at, at))
+  })
+
+  expect 4.3 < heads < 5.7
+}
+
+fn yeses_above_diagonal(found: YesNoTable) -> Int {
+  var yeses = 0
+  for row in 0..found.totals.rows.size {
+    for column in row + 1..found.totals.columns.size { yeses += Int(found.has(row, column)) }
+  }
+
+  yeses
+}
+
+// A fair table has 447 yeses above its diagonal on average, with a standard deviation of 13.
+test "a large nested table with one stray yes is forgotten with ten times the defaults" {
+  set_time_limit(120s)
+  var cells = nested(1000)
+  cells[0][999] = 1
+  start = YesNoTable.new(cells)
+  expect Chain.new(start).spacing == 4995
+  expect 437.0 < mean_of_first_samples(tenfold_chain(start), 20, yeses_above_diagonal) < 458.0
 }
 
 test "no row or column stays put, whatever the table's size" {

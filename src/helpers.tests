@@ -96,6 +96,11 @@ pub fn diagonal(size: Size) -> List<List<Int>> {
   List.filled_by(size, row => List.filled_by(size, column => Int(row == column)))
 }
 
+// Makes square cells in which each row has the columns of the row above, and one more.
+pub fn nested(size: Size) -> List<List<Int>> {
+  List.filled_by(size, row => List.filled_by(size, column => Int(column <= row)))
+}
+
 // Makes nearly nested cells. Each pair of rows has all the columns of the pairs above it, so a row
 // can only trade with its partner, and each cell on the diagonal is a fair coin.
 pub fn staircase(size: Size) -> List<List<Int>> {
