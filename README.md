@@ -69,6 +69,10 @@ Cell (0, 0) stands out: 0.0005 adjusted
 - It only allows for the items that you scan. A shorter list makes a real pattern easier to find, but choose it before you look at the table.
 - It says nothing about a table that has a real pattern. The totals tie the items together, so one that really stands out can make others stand out too.
 
+**A scan of many items can miss even a pattern that no sample comes near.** Among thousands of items, many a sample has some item at an extreme of its own, as when two rare species happen to meet, and that can outrank your pattern. Two species that shared the same 100 of 200 islands, among 100 rare species, had an effect size of 16. A default scan still gave them an adjusted high p-value of 0.13, and had no finding.
+- **How to tell.** No sample reaches the item's number, so its `tied` and `above` are both 0 (`tied` and `below` on the low side), and its own p-value is the smallest possible, 1 / (`samples` + 1). Its effect size is large, yet its adjusted p-value is far above its own.
+- **What to do.** Scan again with ten times the `samples`, and again if the item still looks like that. With 99,999, that pair's adjusted p-value was 0.00001, and it was the one finding. A shorter list of `items` helps too, and gave 0.0001 for that pair alone. But that's only valid if you chose the list before you looked at the table, so don't narrow a scan to what it turned up.
+
 ## Writing up a result
 A ranking, or an item of a scan, gives a one-line `summary` on a side. An item's line doesn't give its position, so put your own names in front.
 ```stet
@@ -271,6 +275,7 @@ Indexes and sums that the compiler couldn't prove safe are checked too, and woul
 - That the default tolerance keeps the ties of chi-square, and of a G of 1 or more, on 2 by 2 tables of up to 4,000 items. That a tolerance changes no sample, and that one outside its range isn't accepted.
 - That a scan with no list has every item, that each gets what ranking it alone gives, and that the adjusted p-values are those of a slow model that keeps every number.
 - That a random table seldom has a finding. Sets of 2,000 random tables are scanned, with a chain that barely moves too. In generated sets of tables, with each taken as yours in turn, the share that has a finding is never above the level.
+- That rare rows can hide a finding, and that more samples or a shorter list bring it out. The scan with 99,999 samples takes about a minute, so it's run by hand, with `slow/rare_rows.sh`.
 - That a level outside its range isn't accepted, and that a scan of 200 by 100 finds a planted pair in at most six times a ranking's time. Its memory was measured by hand.
 - A summary's wording and its rounding, that it never shows a p-value as zero, and that a count of places outside its range isn't accepted. The rounding of p-values is compared with exact fractions.
 - The statistics, the mean and the effect size, against plain sums. The tests include published p-values for the finches and for a survey.

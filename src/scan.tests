@@ -310,6 +310,32 @@ test "one cell stands out, and another only does if the rest are ignored" {
   expect scan.items[2].p_two_sided() < 0.035 and 0.06 < scan.items[2].adjusted_two_sided() < 0.14
 }
 
+// Two species share the same 100 of 200 islands, and 100 rare ones have two islands each.
+fn twins_among_rare_species() -> YesNoTable {
+  twins = List.filled(2, List.filled_by(200, island => Int(island < 100)))
+  rare =
+    List.filled_by(100, at => List.filled_by(200, island => Int(island / 2 == (50 + at) % 100)))
+  YesNoTable.new(twins + rare)
+}
+
+// slow/rare_rows.sh finds the pair with more samples.
+test "rare rows can hide a pair that no sample comes near, and its results show that" {
+  set_time_limit(300s)
+  var rng = random.new(2027)
+  scan = Scan.of_yes_no(twins_among_rare_species(), edit rng)
+  pair = scan.items[0]
+  expect (pair.tied, pair.above, pair.p_high(), pair.adjusted_high()) == (0, 0, 0.0001, 0.1305)
+  expect pair.effect_size() is some(size) and size.round() == 16.0
+  expect scan.findings(:high, 0.05).is_empty()
+}
+
+test "rare rows don't hide a pair that's listed alone" {
+  set_time_limit(300s)
+  var rng = random.new(2027)
+  scan = Scan.of_yes_no(twins_among_rare_species(), edit rng, items: [(0, 1)])
+  expect scan.items[0].adjusted_high() == 0.0001
+}
+
 test "with no samples, nothing is remarkable" {
   var rng = random.new(49)
   for scan in [
