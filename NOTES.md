@@ -1,8 +1,7 @@
 # Notes
 
 ## Open questions
-- How should a summary show a p-value that rounds to zero? The ticket's rounding would write 0.0001 as `p = 0.000`, which rule 5 forbids. Such a p-value is written as `p < 0.001` (or `p < 0.01` with two places, and so on), and so is an adjusted one.
-- Should a summary always round a p-value up? It's rounded to the nearest, so 0.0504 shows as `p = 0.050` though it isn't a finding at 0.05. Rule 5 is taken to allow that.
+None.
 
 ## Rules that must always hold
 1. Every table that I get has exactly the row and column totals that I gave, and no negative cell.

@@ -103,6 +103,7 @@ With four places: observed 7, expected 2.7954, effect size 4.4303, high p = 0.00
 - "Expected" is the mean of the samples. If there's no mean, or no effect size, that part is left out. A ranking's line has no adjusted p-value.
 - An item's observed number is exact. The others are rounded to the nearest, with three `places` unless you ask for another count from 1 to 9. Any other count is refused as a bad tolerance is, so use `Places.of(number)` on a number from outside.
 - A p-value is never 0, so one that would round to zero is written as a bound, as in `p < 0.001`.
+- Findings go by the unrounded p-value, so `p = 0.050` may not be a finding at 0.05.
 - No number has an exponent or a thousands separator, and a zero has no minus sign. An infinite observed value is `Infinity` or `-Infinity`.
 
 ## Drawing tables from totals

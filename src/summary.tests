@@ -174,6 +174,14 @@ test "an item beyond every sample doesn't get a summary with a p-value of 0" {
   expect cell.summary(:high, 4).ends_with(", high p = 0.0001, adjusted p = 0.0001")
 }
 
+test "findings go by the unrounded p-value, and not by the one that a summary shows" {
+  var rng = random.new(2027)
+  scan = Scan.of_counts(CountTable.new([[40, 0], [0, 40]]), edit rng, 18, [(0, 0)])
+  expect scan.items[0].adjusted_high() == 1.0 / 19.0
+  expect scan.items[0].summary(:high, 2).ends_with("adjusted p = 0.05")
+  expect scan.findings(:high, 0.05).is_empty()
+}
+
 // Reads a part such as "low p = 0.055". A bound is read as half of it, which is below any p-value
 // that's shown in full.
 fn shown_p(part: Str) -> F64 {
