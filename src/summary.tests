@@ -1,3 +1,4 @@
+import math
 import random
 import sim
 import tasks
@@ -86,9 +87,16 @@ fn constant_summary(value: F64) -> Text {
 
 test constant_summary {
   -0.125          => "observed -0.13, expected -0.13, low p = 1.00"
+  2.675           => "observed 2.67, expected 2.67, low p = 1.00"
   -0.001          => "observed 0.00, expected 0.00, low p = 1.00"
   F64.infinity()  => "observed Infinity, low p = 1.00"
   -F64.infinity() => "observed -Infinity, low p = 1.00"
+}
+
+test "a mean of 15 digits has all nine places" {
+  var rng = random.new(2027)
+  ranking = Ranking.of_counts(three_by_three(), _ => 999999999999999.0, edit rng)
+  expect shown_mean(ranking.summary(:low, 9)) == "999999999999999.000000000"
 }
 
 test "a value beyond every sample doesn't get a summary with a p-value of 0" {
@@ -147,6 +155,33 @@ test "a cell's summary has three places by default" {
     == "observed 5, expected 10.400, effect size -2.433, two-sided p = 0.020, adjusted p = 0.083"
   expect cells[7].summary(:low)
     == "observed 12, expected 12.090, effect size -0.040, low p = 0.572, adjusted p = 1.000"
+}
+
+// Checks that a ranking and a scan of the first pair add up to `sum`, and returns how each of them
+// shows the mean. Last comes a ranking by minus that pair's number.
+fn halfway_means(seed: Int, samples: Size, sum: Int, places: Places) -> List<Text> {
+  var rng = random.new(seed), twin = random.new(seed), triplet = random.new(seed)
+  ranking = Ranking.of_yes_no(five_species(), found => F64(found.shared(0, 1)), edit rng, samples)
+  pair = Scan.of_yes_no(five_species(), edit twin, samples).items[0]
+  minus =
+    Ranking.of_yes_no(five_species(), found => -F64(found.shared(0, 1)), edit triplet, samples)
+  expect math.sum(ranking.values) == F64(sum)
+
+  [ranking.summary(:low, places), pair.summary(:low, places), minus.summary(:low, places)].map(
+    line => shown_mean(line)
+  )
+}
+
+fn shown_mean(line: Str) -> Text {
+  part = line.split(',').get(1) else panic("{line} has too few parts")
+  part.trim_prefix(" expected ")
+}
+
+test halfway_means {
+  246, 1000, 1625, 2 => ["1.63", "1.63", "-1.63"]
+  1, 2000, 3183, 3   => ["1.592", "1.592", "-1.592"]
+  3, 2000, 3219, 3   => ["1.610", "1.610", "-1.610"]
+  5, 2000, 3249, 3   => ["1.625", "1.625", "-1.625"]
 }
 
 test "an item's two p-values are rounded alike" {
