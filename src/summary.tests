@@ -108,17 +108,21 @@ test "a value beyond every sample doesn't get a summary with a p-value of 0" {
   expect ranking.summary(:high, 4) == "{start} 2.0000, high p = 0.0001"
 }
 
+fn ranking_of(observed: F64, values: [F64]) -> Ranking {
+  var rng = random.new(53), taken = 0
+  Ranking.of_count_totals(three_by_three().totals, observed, _ => {
+    taken += 1
+    values[taken - 1]
+  }, edit rng, values.size)
+}
+
 test "every ranking has a summary, with just the parts that it has" (
   observed: F64,
   values: List<F64>,
   side: Side,
   places: Places,
 ) {
-  var rng = random.new(53), taken = 0
-  ranking = Ranking.of_count_totals(three_by_three().totals, observed, _ => {
-    taken += 1
-    values[taken - 1]
-  }, edit rng, values.size) catch _ {
+  ranking = ranking_of(observed, values) catch _ {
     expect observed.is_nan() or values.any(value => value.is_nan())
     return
   }
@@ -182,6 +186,67 @@ test halfway_means {
   1, 2000, 3183, 3   => ["1.592", "1.592", "-1.592"]
   3, 2000, 3219, 3   => ["1.610", "1.610", "-1.610"]
   5, 2000, 3249, 3   => ["1.625", "1.625", "-1.625"]
+}
+
+// Checks that no number with these places is nearer to the mean, and none that's as near is further
+// from zero.
+fn expect_exact_mean(line: Str, numbers: [Int], places: Places) {
+  shown = shown_mean(line)
+  units = i128.parse(shown.replace(".", ""))
+  expect shown.cut('.').1?.size == places and shown.starts_with("-") == (units < 0)
+
+  var sum: i128 = 0
+  for number in numbers { sum += number }
+  twice_error = 2 * (units * numbers.size - sum * 10.pow(places))
+  expect twice_error.abs() < numbers.size or twice_error == sum.sign() * numbers.size
+}
+
+// Most of these counts of samples often put a mean exactly halfway.
+const sample_counts: List<Int> = [1, 3, 4, 20, 40, 200, 400]
+
+test "a ranking of whole numbers of up to 15 digits shows their exact mean" (seed: Int) {
+  var rng = random.new(seed)
+  most = 10.pow(each(1, 7, 15)) - 1
+  (low, high) = each((0, most), (-most, most), (most - 3, most), (-most, 3 - most))
+  for samples in sample_counts {
+    numbers = List.filled_by(samples, _ => low + rng.below(high - low + 1))
+    ranking = ranking_of(0.5, numbers.map(number => F64(number)))
+    for places in 1..=9 {
+      expect_exact_mean(ranking.summary(:low, places), numbers, places)
+    }
+  }
+}
+
+test "an item shows the exact mean that a ranking of the same samples does" (seed: Int) {
+  var rng = random.new(seed)
+  most = 10.pow(each(1, 7, 15)) / 2
+  observed = CountTable.new(List.filled_by(2, _ => List.filled_by(2, _ => rng.below(most))))
+  for samples in sample_counts {
+    var twin = copy rng
+    cell = Scan.of_counts(observed, edit rng, samples).items[0]
+    ranking = Ranking.of_counts(observed, drawn => F64(drawn.cells[0][0]), edit twin, samples)
+    numbers = ranking.values.map(value => value.to_int() else panic("{value} isn't a count"))
+    for places in 1..=9 {
+      expect_exact_mean(cell.summary(:low, places), numbers, places)
+      expect shown_mean(cell.summary(:low, places)) == shown_mean(ranking.summary(:low, places))
+    }
+  }
+}
+
+test "one value that has a fraction or 16 digits leaves a ranking's mean as a float" {
+  other = each(0.5, 1e15, -1e15)
+  ranking = ranking_of(0.0, [999999999999999.0, other, 1.0, 0.0, 0.0, 0.0, 3.0])
+  expect ranking.mean() is some(mean)
+    and shown_mean(ranking.summary(:low, 9)) == number_text(mean, 9)
+}
+
+test "one sample that has 16 digits leaves an item's mean as a float" {
+  // The first cell is the largest number of 15 digits, or one more.
+  var rng = random.new(56)
+  observed = CountTable.new([[999999999999999, 1], [999999999999999, 0]])
+  cell = Scan.of_counts(observed, edit rng, 7).items[0]
+  expect cell.tied > 0 and cell.above > 0
+  expect cell.mean() is some(mean) and shown_mean(cell.summary(:low, 9)) == number_text(mean, 9)
 }
 
 test "an item's two p-values are rounded alike" {
