@@ -14,6 +14,7 @@ None.
 8. If my table is just a random one, the chance that a scan has any finding on a side is at most the level, however many items I scan and however slowly the chain mixes.
 9. An adjusted p-value is never below the item's own, nor above 1. A summary never shows one that's below the item's own either.
 10. Every ranking and every item has a summary, on each side and with any count of places from 1 to 9.
+11. For whole numbers of up to 15 digits, a ranking and an item with the same samples show the same `expected`.
 
 ## Other rules that a user would notice
 - The two-sided p-value is twice the smaller one-sided one, and at most 1.
@@ -28,10 +29,10 @@ None.
 - The random numbers that a user gives are a `random.Rng`, since the count of numbers that a draw needs isn't known beforehand.
 - A row that's left out of trades is also left out when a partner with the next larger or smaller total is found.
 - A scan has the defaults and the samples of a ranking of the same table, and leaves the random numbers as that would, even if it has no items.
-- A scan compares numbers exactly, even those too large for a float. An item's mean and effect size can differ from a ranking's by rounding.
+- A scan compares numbers exactly, even those too large for a float. An item's `mean()` and `effect_size()` are floats, and can differ from a ranking's by rounding.
 - A refused list names its first bad entry as it was written, with its place in the list. An entry that's outside the table is refused for that, even if it also pairs a row with itself. A pair that's listed both ways round is repeated.
 - Findings that tie on both p-values are in order of position, whatever order the items were listed in.
 - A level that isn't above 0 and at most 1 is refused by its type, as a bad tolerance is.
 - A count of places that isn't from 1 to 9 is refused by its type too.
-- In a summary, a p-value that's exactly halfway is rounded up, as 0.0055 is to 0.006. The observed value, the mean and the effect size are rounded as `to_fixed` does it: a half goes away from zero, but 2.675 is stored as a little less, and gives 2.67.
-- An item's mean is a float, so only the first 15 or so digits of a summary's `expected` are sure, though its `observed` is exact.
+- In a summary, a p-value that's exactly halfway is rounded up, as 0.0055 is to 0.006. The observed value, the effect size and any mean that isn't exact are rounded as `to_fixed` does it: a half goes away from zero, but 2.675 is stored as a little less, and gives 2.67.
+- Only the sampled values decide whether `expected` is exact, and the observed value plays no part.

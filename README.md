@@ -101,6 +101,7 @@ Wren and Robin: observed 7, expected 2.795, effect size 4.430, high p < 0.001, a
 With four places: observed 7, expected 2.7954, effect size 4.4303, high p = 0.0001, adjusted p = 0.0002
 ```
 - "Expected" is the mean of the samples. If there's no mean, or no effect size, that part is left out. A ranking's line has no adjusted p-value.
+- If every sampled value is a whole number of up to 15 digits, "expected" is their exact mean, rounded to the nearest, with a half going away from zero. So a ranking and an item with the same samples show the same one. Otherwise it's a float, and only its first 15 or so digits are sure.
 - An item's observed number is exact. The others are rounded to the nearest, with three `places` unless you ask for another count from 1 to 9. Any other count is refused as a bad tolerance is, so use `Places.of(number)` on a number from outside.
 - A p-value is never 0, so one that would round to zero is written as a bound, as in `p < 0.001`.
 - Findings go by the unrounded p-value, so `p = 0.050` may not be a finding at 0.05.
@@ -278,6 +279,6 @@ Indexes and sums that the compiler couldn't prove safe are checked too, and woul
 - That a random table seldom has a finding. Sets of 2,000 random tables are scanned, with a chain that barely moves too. In generated sets of tables, with each taken as yours in turn, the share that has a finding is never above the level.
 - That rare rows can hide a finding, and that more samples or a shorter list bring it out. The scan with 99,999 samples takes about a minute, so it's run by hand, with `slow/rare_rows.sh`.
 - That a level outside its range isn't accepted, and that a scan of 200 by 100 finds a planted pair in at most six times a ranking's time. Its memory was measured by hand.
-- A summary's wording and its rounding, that it never shows a p-value as zero, and that a count of places outside its range isn't accepted. The rounding of p-values is compared with exact fractions.
+- A summary's wording and its rounding, that it never shows a p-value as zero, and that a count of places outside its range isn't accepted. The rounding of p-values, and of the mean of whole numbers, is compared with exact fractions, and an item's "expected" with a ranking's.
 - The statistics, the mean and the effect size, against plain sums. The tests include published p-values for the finches and for a survey.
 - That the same random numbers repeat the samples, that the examples above give what they show, and the place and the wording in a `TotalsError` or a `TableError`, and the problem and the wording in an `ItemError`.

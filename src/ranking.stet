@@ -6,7 +6,7 @@ import ./counts { CountTable }
 import ./sample { Origin }
 import ./shortfall { Shortfall }
 import ./side { Side }
-import ./summary { Places, default_places, number_text, summary_line }
+import ./summary { Places, default_places, largest_exact, mean_text, number_text, summary_line }
 import ./totals { Totals }
 import ./yes_no { YesNoTable }
 
@@ -334,7 +334,19 @@ pub fn Ranking.summary(self, side: Side, places: Places = default_places) -> Tex
     :two_sided => @p_two_sided()
   }
 
-  summary_line(number_text(@observed, places), @mean(), @effect_size(), side, p, places)
+  mean = mean_text(@mean(), @exact_sum(), @values.size, places)
+  summary_line(number_text(@observed, places), mean, @effect_size(), side, p, places)
+}
+
+// The sum of the sampled values, or none if one isn't a whole number of up to 15 digits.
+fn Ranking.exact_sum(self) -> i128? {
+  var sum: i128 = 0
+  for value in @values {
+    if value != value.round() { return none }
+    sum += try value.to_int(-largest_exact, largest_exact)
+  }
+
+  sum
 }
 
 Ranking is Shown {

@@ -11,7 +11,9 @@ import ./ranking { default_samples, keeps_spacing }
 import ./sample { Origin }
 import ./sampler { Sampler }
 import ./side { Side }
-import ./summary { Places, default_places, p_text, p_units, rounding_keeps_order, summary_line }
+import ./summary {
+  Places, default_places, mean_text, p_text, p_units, rounding_keeps_order, summary_line,
+}
 import ./tally { Tally }
 import ./yes_no { YesNoTable }
 
@@ -31,6 +33,7 @@ pub type Item {
   pub readonly tied: Size,
   pub readonly above: Size,
   mean_of_samples: F64?,
+  exact_sum: i128?,
   deviations_above_mean: F64?,
   rivals: Rivals,
 }
@@ -162,6 +165,7 @@ fn Item.new(position: Position, tally: Tally, rivals: Rivals) -> Item {
     tied: tally.samples - tally.below - tally.above,
     above: tally.above,
     mean_of_samples: tally.mean(),
+    exact_sum: tally.exact_sum(),
     deviations_above_mean: tally.effect_size(),
     rivals,
   }
@@ -229,7 +233,8 @@ pub fn Item.effect_size(self) -> F64? { @deviations_above_mean }
 pub fn Item.summary(self, side: Side, places: Places = default_places) -> Text {
   claim never panics
 
-  line = summary_line("{@number}", @mean(), @effect_size(), side, @own(side), places)
+  mean = mean_text(@mean(), @exact_sum, @below + @tied + @above, places)
+  line = summary_line("{@number}", mean, @effect_size(), side, @own(side), places)
   "{line}, adjusted {p_text(@adjusted(side), places)}"
 }
 

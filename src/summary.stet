@@ -7,19 +7,33 @@ pub type Places = Int where 1 <= it <= 9
 
 internal const default_places = 3
 
+// A mean of whole numbers no larger than this is shown exactly. A float holds each of them, so a
+// ranking and a scan see the same numbers.
+internal const largest_exact = 999_999_999_999_999
+
 // The part that a ranking's summary and an item's have in common.
 internal fn summary_line(
   observed: Str,
-  mean: F64?,
+  mean: Text?,
   effect_size: F64?,
   side: Side,
   p: F64,
   places: Places,
 ) -> Text {
   var line = "observed {observed}"
-  if mean is some(expected) { line.add(", expected {number_text(expected, places)}") }
+  if mean is some(expected) { line.add(", expected {expected}") }
   if effect_size is some(size) { line.add(", effect size {number_text(size, places)}") }
   line + ", {side_text(side)} {p_text(p, places)}"
+}
+
+// `exact_sum` is none unless the samples are all whole numbers, and none is beyond `largest_exact`.
+// The float won't do for those, since it can be just under a mean that's exactly halfway.
+internal fn mean_text(mean: F64?, exact_sum: i128?, samples: Int, places: Places) -> Text? {
+  sum = exact_sum else return number_text(try mean, places)
+  one = 10.pow(places)
+  units = try sum.mul_div(one, samples, :half_up)  // This is none if there are no samples.
+  sign = if units < 0 { "-" } else { "" }
+  "{sign}{(units / one).abs()}.{Int(units % one).abs().zero_pad(places)}"
 }
 
 // A number that shows as zero has no minus sign.
