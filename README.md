@@ -219,7 +219,13 @@ Here the defaults give a false alarm, and the last two answers agree. Each step 
 ## Speed and memory
 On one core, a draw of counts takes 0.1 to 0.4 microseconds a cell, however large the counts are. A yes-or-no sample at the default spacing takes about 15 microseconds at 50 by 50, 6 ms at 1,000 by 1,000 (a fifth full), and 0.13 s at 10,000 by 10,000 (a hundredth full). A few rows that are far fuller than the rest, such as widespread species among rare ones, raise the default spacing, and can make a large table tens or hundreds of times slower. Swapping its rows and columns avoids that, if the columns' totals are more even. `c_score()` looks at every pair of rows, so on a tall table it takes longer than the sampling does.
 
-A scan makes its samples twice, so that it needn't keep them. A default scan of 200 species by 100 sites takes 2.5 to 5 times as long as ranking it by C-score, which is 3 to 9 s, and about 10 MB. In general it needs about 250 bytes for each item, and up to about 50 for each different number in each pool. That adds up when counts are so large that they seldom repeat: 30 by 30 counts took 180 MB when they were under a million, and 480 MB when they were under 10^15.
+A scan makes its samples twice, so that it needn't keep them. A default scan of 200 species by 100 sites takes 2.5 to 5 times as long as ranking it by C-score, which is 3 to 10 s, and about 7 MB. Beyond what the table and a sample take, it needs up to about:
+- 250 bytes for each item
+- 200 for each pool, of which a nested table has one for each item
+- 60 for each different number in each pool
+- 150 for each sample.
+
+A nested table took 12 MB at 250 by 250, and 180 MB at 1,000 by 1,000. The different numbers add up when counts are so large that they seldom repeat: a default scan of 30 by 30 counts took 75 MB when they were under a million, and 250 MB when they were under 10^15.
 
 ## What's proved
 These hold whatever the random numbers are. Apart from the summaries, they don't promise that a call never panics. Nor do they promise fair samples, which every p-value and finding depends on. Fairness is only tested.
@@ -278,7 +284,8 @@ Indexes and sums that the compiler couldn't prove safe are checked too, and woul
 - That a scan with no list has every item, that each gets what ranking it alone gives, and that the adjusted p-values are those of a slow model that keeps every number.
 - That a random table seldom has a finding. Sets of 2,000 random tables are scanned, with a chain that barely moves too. In generated sets of tables, with each taken as yours in turn, the share that has a finding is never above the level.
 - That rare rows can hide a finding, and that more samples or a shorter list bring it out. The scan with 99,999 samples takes about a minute, so it's run by hand, with `slow/rare_rows.sh`.
-- That a level outside its range isn't accepted, and that a scan of 200 by 100 finds a planted pair in at most six times a ranking's time. Its memory was measured by hand.
+- That a level outside its range isn't accepted, and that a scan of 200 by 100 finds a planted pair in at most six times a ranking's time.
+- That a scan's peak memory is within the figures above, for nine kinds of table, with from 1 to 70,000 samples.
 - A summary's wording and its rounding, that it never shows a p-value as zero, and that a count of places outside its range isn't accepted. The rounding of p-values, and of the mean of whole numbers, is compared with exact fractions, and an item's "expected" with a ranking's.
 - The statistics, the mean and the effect size, against plain sums. The tests include published p-values for the finches and for a survey.
 - That the same random numbers repeat the samples, that the examples above give what they show, and the place and the wording in a `TotalsError` or a `TableError`, and the problem and the wording in an `ItemError`.

@@ -64,8 +64,13 @@ internal fn Peaks.add(edit self, numbers: [Int]) {
       highest = max(highest, numbers[member])
     }
 
-    low = more_extreme(low, group.pool.low_side(lowest))
-    high = more_extreme(high, group.pool.high_side(highest))
+    if group.pool.may_be_low(lowest, low.rarity) {
+      low = more_extreme(low, group.pool.low_side(lowest))
+    }
+
+    if group.pool.may_be_high(highest, high.rarity) {
+      high = more_extreme(high, group.pool.high_side(highest))
+    }
   }
 
   @low.push(low)

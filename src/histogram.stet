@@ -1,28 +1,53 @@
-// Counts how many times each number has come up. No number is negative.
+// Counts how many times each number has come up, in memory that only grows with how many different
+// ones there are. No number is negative.
+//
+// A scan adds hundreds of millions of numbers, and a Map is several times too slow. So this is a
+// hash table in which a number first tries the slot that its low bits name. A pool's numbers are
+// mostly consecutive, and those never collide.
 
-// A scan adds hundreds of millions of numbers, which are usually small. Those below this are
-// counted in a list, which is several times faster than a Map.
-const list_limit = 256
+data Slot { number: Int, times: Int }
 
-internal type Histogram { small: List<Int>, large: Map<Int, Int> }
+const unused = Slot { number: -1, times: 0 }
 
-internal fn Histogram.new() -> Histogram { Histogram { small: [], large: Map() } }
+// The count of slots is a power of 2, and at most three quarters of them are used.
+internal type Histogram { slots: List<Slot>, used: Int }
+
+internal fn Histogram.new() -> Histogram { Histogram { slots: List.filled(2, unused), used: 0 } }
 
 internal inline fn Histogram.add(edit self, number: Int) {
-  if number < @small.size {
-    @small[number] += 1
-  } else if number < list_limit {
-    @small.grow_to(number, 0)
-    @small.push(1)
-  } else {
-    @large.increment(number)
+  edit slot = @slots[number & (@slots.size - 1)]
+  if slot.number == number { slot.times += 1 } else { @add_elsewhere(number) }
+}
+
+fn Histogram.add_elsewhere(edit self, number: Int) {
+  edit slot = @slots[place_of(number, @slots)]
+  if slot == unused { @used += 1 }
+  slot = Slot { number, times: slot.times + 1 }
+  if 4 * @used > 3 * @slots.size { @slots = doubled(@slots) }
+}
+
+// The slot that has this number, or else the unused one where it belongs.
+fn place_of(number: Int, slots: [Slot]) -> Int {
+  // Steps of 1 would be slow to leave a long run of consecutive numbers. Any odd step reaches every
+  // slot.
+  step = Int((u64(number) *% 0x9e37_79b9_7f4a_7c15) >> 32) | 1
+  var at = number & (slots.size - 1)
+  while slots[at].number != number and slots[at] != unused { at = (at + step) & (slots.size - 1) }
+  at
+}
+
+fn doubled(slots: [Slot]) -> List<Slot> {
+  var larger = List.filled(2 * slots.size, unused)
+  for slot in slots {
+    if slot != unused { larger[place_of(slot.number, larger)] = slot }
   }
+
+  larger
 }
 
 // Returns each number that came up, and how many times, in ascending order.
 internal fn Histogram.entries(self) -> List<(Int, Int)> {
-  small = List.filled_by(@small.size, number => (number, @small[number]))
-  var large = @large.map((number, times) => (number, times))
-  large.sort_by_int(entry => entry.0)
-  small.filter(entry => entry.1 > 0) + large
+  var entries = @slots.filter(slot => slot != unused).map(slot => (slot.number, slot.times))
+  entries.sort_by_int(entry => entry.0)
+  entries
 }

@@ -44,6 +44,16 @@ internal fn Pool.high_side(self, number: Int) -> Extremeness {
   Extremeness { rarity: as_high.ceil_div(@items), distance: @deviations_above_mean(number) }
 }
 
+// Says, without a search, whether one of the pool's numbers might have this rarity or a smaller
+// one. It can't if too many different numbers are further out.
+internal fn Pool.may_be_low(self, number: Int, rarity: Int) -> Bool {
+  i128(rarity) * @items >= @numbers.size or number < @numbers[rarity * @items]
+}
+
+internal fn Pool.may_be_high(self, number: Int, rarity: Int) -> Bool {
+  i128(rarity) * @items >= @numbers.size or number > @numbers[@numbers.size - 1 - rarity * @items]
+}
+
 // The most extreme that any of the numbers is, on either side.
 internal fn Pool.utmost(self) -> Extremeness {
   more_extreme(@low_side(@numbers[0]), @high_side(@numbers[@numbers.size - 1]))

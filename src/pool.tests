@@ -29,3 +29,22 @@ test "a pool that never varies gives a distance of 0" {
   expect pool.low_side(7) == Extremeness { rarity: 2, distance: 0.0 }
   expect pool.high_side(7) == Extremeness { rarity: 2, distance: 0.0 }
 }
+
+type FewNumbers = List<u8> where it.size <= 64
+
+test "a number is only passed over if it's less rare than was asked" (
+  numbers: FewNumbers,
+  items: u8,
+) {
+  if numbers.is_empty() { return }
+  pool = pool_of(1 + items % 4, numbers.map(number => Int(number)))
+  for number in numbers {
+    for rarity in pool.low_side(number).rarity..=numbers.size {
+      expect pool.may_be_low(number, rarity)
+    }
+
+    for rarity in pool.high_side(number).rarity..=numbers.size {
+      expect pool.may_be_high(number, rarity)
+    }
+  }
+}

@@ -14,7 +14,7 @@ import ./side { Side }
 import ./summary {
   Places, default_places, mean_text, p_text, p_units, rounding_keeps_order, summary_line,
 }
-import ./tally { Tally }
+import ./tally { Tallies }
 import ./yes_no { YesNoTable }
 
 pub type Scan {
@@ -110,15 +110,15 @@ fn Scan.new(sampler: Sampler, positions: [Position], samples: Size, edit rng: Rn
   observed = sampler.observed_numbers(positions)
   var replay = copy rng
 
-  var tallies = observed.map(number => Tally.new(number))
+  var tallies = Tallies.new(observed)
   var census = Census.new(positions.map(position => sampler.totals_at(position)))
   census.add(observed)
   spec var taken = 0
   sampler.each_sample(positions, samples, edit rng, numbers => {
-    invariant every tally in tallies { tally.samples == taken }
+    invariant tallies.samples == taken
 
     spec taken += 1
-    for at, number in numbers { tallies[at].add(number) }
+    tallies.add(numbers)
     census.add(numbers)
   })
 
@@ -128,7 +128,7 @@ fn Scan.new(sampler: Sampler, positions: [Position], samples: Size, edit rng: Rn
   sampler.each_sample(positions, samples, edit replay, numbers => peaks.add(numbers))
 
   rivals = peaks.rivals(observed)
-  items = List.filled_by(positions.size, at => Item.new(positions[at], tallies[at], rivals[at]))
+  items = List.filled_by(positions.size, at => Item.new(positions[at], tallies, at, rivals[at]))
   Scan { items, samples, origin: sampler.origin() }
 }
 
@@ -152,21 +152,21 @@ Scan is Shown {
   }
 }
 
-fn Item.new(position: Position, tally: Tally, rivals: Rivals) -> Item {
+fn Item.new(position: Position, tallies: Tallies, at: Int, rivals: Rivals) -> Item {
   // A table in which this item is as far out is a rival, so no adjusted p-value is below its own.
-  require tally.samples - tally.above + 1 <= rivals.low <= tally.samples + 1
-  require tally.samples - tally.below + 1 <= rivals.high <= tally.samples + 1
-  require rivals.two_sided <= tally.samples + 1
+  require tallies.samples - tallies.above[at] + 1 <= rivals.low <= tallies.samples + 1
+  require tallies.samples - tallies.below[at] + 1 <= rivals.high <= tallies.samples + 1
+  require rivals.two_sided <= tallies.samples + 1
 
   Item {
     position,
-    number: tally.observed,
-    below: tally.below,
-    tied: tally.samples - tally.below - tally.above,
-    above: tally.above,
-    mean_of_samples: tally.mean(),
-    exact_sum: tally.exact_sum(),
-    deviations_above_mean: tally.effect_size(),
+    number: tallies.observed[at],
+    below: tallies.below[at],
+    tied: tallies.samples - tallies.below[at] - tallies.above[at],
+    above: tallies.above[at],
+    mean_of_samples: tallies.mean(at),
+    exact_sum: tallies.exact_sum(at),
+    deviations_above_mean: tallies.effect_size(at),
     rivals,
   }
 }

@@ -1,45 +1,66 @@
-// Where one item's number falls among its numbers in the samples. A scan has too many of those to
+// Where each item's number falls among its numbers in the samples. A scan has too many of those to
 // keep, so they're added up as they come.
 
 import ./summary { largest_exact }
 
-internal type Tally {
-  internal readonly observed: Int,
+// Each list has an entry for each item. That's faster than a list of records, since the loops over
+// them can be vectorized.
+internal type Tallies {
   internal readonly samples: Int = 0,
-  internal readonly below: Int = 0,
-  internal readonly above: Int = 0,
-  largest: Int = 0,
-  // The sums are of distances from the first sample, so that large numbers lose no precision.
-  base: Int = 0,
-  sum: i128 = 0,
-  sum_of_squares: F64 = 0.0,
+  internal readonly observed: List<Int>,
+  internal readonly below: List<Int>,
+  internal readonly above: List<Int>,
+  largest: List<Int>,
+  // The sums are of distances from the first sample, so that large numbers lose no precision. Even
+  // the largest counts vary so little that an Int holds the distances of billions of samples.
+  base: List<Int>,
+  sum: List<Int>,
+  sum_of_squares: List<F64>,
 }
 
-internal fn Tally.new(observed: Int) -> Tally { Tally { observed } }
+internal fn Tallies.new(observed: [Int]) -> Tallies {
+  zeros = observed.map(_ => 0)
+  Tallies {
+    observed,
+    below: zeros,
+    above: zeros,
+    largest: zeros,
+    base: zeros,
+    sum: zeros,
+    sum_of_squares: observed.map(_ => 0.0),
+  }
+}
 
-internal fn Tally.add(edit self, number: Int) {
-  if @samples == 0 { @base = number }
+// Takes each item's number in one sample.
+internal simd fn Tallies.add(edit self, numbers: [Int]) {
+  if @samples == 0 { @base = numbers }
   @samples += 1
-  @below += Int(number < @observed)
-  @above += Int(number > @observed)
-  @largest = max(@largest, number)
-  offset = number - @base
-  @sum += offset
-  @sum_of_squares += F64(offset) * F64(offset)
+  for at, number in numbers {
+    @below[at] += Int(number < @observed[at])
+    @above[at] += Int(number > @observed[at])
+    @largest[at] = max(@largest[at], number)
+    @sum[at] += number - @base[at]
+  }
+
+  // AVX2 can't convert an Int to a float, so this would keep the loop above from being vectorized.
+  for at, number in numbers {
+    offset = F64(number - @base[at])
+    @sum_of_squares[at] += offset * offset
+  }
 }
 
-internal fn Tally.mean(self) -> F64? {
-  if @samples == 0 { none } else { F64(@base) + F64(@sum) / F64(@samples) }
+internal fn Tallies.mean(self, at: Int) -> F64? {
+  if @samples == 0 { none } else { F64(@base[at]) + F64(@sum[at]) / F64(@samples) }
 }
 
 // The sum of the numbers, or none if one has more than 15 digits. No number is negative.
-internal fn Tally.exact_sum(self) -> i128? {
-  if @largest > largest_exact { none } else { i128(@base) * @samples + @sum }
+internal fn Tallies.exact_sum(self, at: Int) -> i128? {
+  if @largest[at] > largest_exact { none } else { i128(@base[at]) * @samples + @sum[at] }
 }
 
-internal fn Tally.effect_size(self) -> F64? {
-  if @sum_of_squares == 0.0 { return none }
-  mean_offset = F64(@sum) / F64(@samples)
-  variance = (@sum_of_squares - F64(@sum) * mean_offset) / F64(@samples - 1)
-  (F64(@observed - @base) - mean_offset) / variance.sqrt()
+internal fn Tallies.effect_size(self, at: Int) -> F64? {
+  if @sum_of_squares[at] == 0.0 { return none }
+  mean_offset = F64(@sum[at]) / F64(@samples)
+  variance = (@sum_of_squares[at] - F64(@sum[at]) * mean_offset) / F64(@samples - 1)
+  (F64(@observed[at] - @base[at]) - mean_offset) / variance.sqrt()
 }
