@@ -240,6 +240,15 @@ test "one value that has a fraction or 16 digits leaves a ranking's mean as a fl
     and shown_mean(ranking.summary(:low, 9)) == number_text(mean, 9)
 }
 
+test "an item's mean is still exact when its samples reach the largest number of 15 digits" {
+  var rng = random.new(56)
+  number = 999999999999998
+  cell = Scan.of_counts(CountTable.new([[number, 1], [number, 0]]), edit rng, 7).items[0]
+  expect cell.tied > 0 and cell.above > 0
+  numbers = List.filled(cell.tied, number) + List.filled(cell.above, number + 1)
+  expect_exact_mean(cell.summary(:low, 9), numbers, 9)
+}
+
 test "one sample that has 16 digits leaves an item's mean as a float" {
   // The first cell is the largest number of 15 digits, or one more.
   var rng = random.new(56)
