@@ -49,7 +49,9 @@ proof fn dealt_counts(a: u64, b: u64, dealt: u64) {
     == (a & b).count_ones() + (a ^ b).count_ones() - dealt.count_ones()
   claim same_columns((a & b) | dealt, (a & b) | (a ^ b ^ dealt), a, b)
 
+  // The two rows' shares make up the pool.
   prove dealt | (a ^ b ^ dealt) == a ^ b by bits
 
+  // They have no column in common, so their counts add up to the pool's.
   disjoint_counts(dealt, a ^ b ^ dealt)
 }
