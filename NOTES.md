@@ -1,8 +1,5 @@
 # Notes
 
-## Open questions
-None.
-
 ## Rules that must always hold
 1. Every table that I get has exactly the row and column totals that I gave, and no negative cell.
 2. My yes-or-no totals are refused only if no table can meet them, and the rows that are named really can't all be filled.
@@ -17,22 +14,13 @@ None.
 11. For whole numbers of up to 15 digits, a ranking and an item with the same samples show the same `expected`.
 
 ## Other rules that a user would notice
-- The two-sided p-value is twice the smaller one-sided one, and at most 1.
-- `mean()` is none if there are no samples or one is infinite. `effect_size()` is also none if the samples are all tied with each other, the observed value is infinite, or the answer is too large for a float. It's negative for a value below the mean.
-- A trade that changes nothing still counts as a trade.
-- A row is left out of trades if it has only the full columns, or every column that isn't empty. If fewer than two rows remain, the table is the only one with its totals, and each sample is that table, with the origin `:chain(0)`.
+- A table may have no rows or no columns. `new` can't tell the width of a table with no rows, and takes it as 0.
+- When totals are refused, the rows that are named don't depend on the order of the rows, and rows with equal totals are named together.
+- A row that has only the full columns, or every column that isn't empty, is left out of trades, and out of the search for a partner with the next larger or smaller total. If fewer than two rows remain, each sample is the one table with those totals, and has the origin `:chain(0)`.
 - The default spacing is 5 trades for each row that can trade, or more if one row can trade far more entries than the average. Giving a spacing doesn't change the default warm-up.
 - A chain's first sample counts the warm-up among its trades. A ranking's origin gives just the spacing.
-- A table may have no rows or no columns. `new` can't tell the width of a table with no rows, and takes it as 0.
-- Trades are always between rows, even where a few widespread species make that slower than trading between columns.
-- Several sets of rows can each be impossible. The rows responsible are the smallest set that falls furthest short. That set is unique, so it doesn't depend on the order of the rows, and rows with equal totals are blamed together.
-- The random numbers that a user gives are a `random.Rng`, since the count of numbers that a draw needs isn't known beforehand.
-- A row that's left out of trades is also left out when a partner with the next larger or smaller total is found.
-- A scan has the defaults and the samples of a ranking of the same table, and leaves the random numbers as that would, even if it has no items.
-- A scan compares numbers exactly, even those too large for a float. An item's `mean()` and `effect_size()` are floats, and can differ from a ranking's by rounding.
-- A refused list names its first bad entry as it was written, with its place in the list. An entry that's outside the table is refused for that, even if it also pairs a row with itself. A pair that's listed both ways round is repeated.
-- Findings that tie on both p-values are in order of position, whatever order the items were listed in.
-- A level that isn't above 0 and at most 1 is refused by its type, as a bad tolerance is.
-- A count of places that isn't from 1 to 9 is refused by its type too.
+- `mean()` is none if there are no samples or one is infinite. `effect_size()` is none whenever the mean is, and if the observed value is infinite or the answer is too large for a float. It's negative for a value below the mean.
+- An item's `mean()` and `effect_size()` are floats, and can differ from a ranking's by rounding.
+- A scan with no items still uses the random numbers that a ranking would.
+- A refused list names its bad entry as it was written. An entry that's outside the table is refused for that, even if it also pairs a row with itself. A pair that's listed both ways round is repeated.
 - In a summary, a p-value that's exactly halfway is rounded up, as 0.0055 is to 0.006. The observed value, the effect size and any mean that isn't exact are rounded as `to_fixed` does it: a half goes away from zero, but 2.675 is stored as a little less, and gives 2.67.
-- Only the sampled values decide whether `expected` is exact, and the observed value plays no part.
