@@ -17,6 +17,10 @@ test "cells that aren't a table of counts are refused, with the place" {
   expect CountTable.new([[1, 2], [-3, 4]]) fails :negative_cell(1, 0)
 }
 
+test "a row's length is refused ahead of its negative cell" {
+  expect CountTable.new([[1, 0], [-2]]) fails :uneven_row(1)
+}
+
 test "the cells may add up to any Int, but no more" {
   most = Int.max_value()
   expect CountTable.new([[most - 1, 0], [0, 1]]).totals.grand_total == most

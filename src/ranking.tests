@@ -1,7 +1,7 @@
 import random
 import sim
 import tasks
-import ./helpers { diagonal, fits, random_cells, staircase, tables_with }
+import ./helpers { diagonal, fits, five_species, random_cells, staircase, tables_with }
 
 fn rank(observed: F64, values: [F64], tolerance: Tolerance = default_tolerance) -> Ranking {
   Ranking.new(rankable(observed), values.map(value => rankable(value)), :independent, tolerance)
@@ -298,6 +298,24 @@ test "a table is ranked among the samples before and after it, at the spacing gi
   expect ranking.values == earlier.reversed() + later
 }
 
+// Ranks by a statistic that gives 0 on its first call, 1 on its second, and so on.
+fn values_by_call(seed: Int) -> List<F64> {
+  var rng = random.new(seed), calls = 0
+  ranking = Ranking.of_yes_no(five_species(), _ => {
+    calls += 1
+    F64(calls - 1)
+  }, edit rng, samples: 6)
+
+  expect ranking.observed == 0.0
+  ranking.values
+}
+
+test "the values are in the chain's order, though the run backward is made first" {
+  expect values_by_call(2027) == [3.0, 2.0, 1.0, 4.0, 5.0, 6.0]
+  expect values_by_call(1) == [4.0, 3.0, 2.0, 1.0, 5.0, 6.0]
+  expect values_by_call(2) == [1.0, 2.0, 3.0, 4.0, 5.0, 6.0]
+}
+
 test "totals are ranked among a chain's samples, at the spacing and the warm-up given" {
   spacing: Spacing? = each(none, 1, 7)
   warm_up: Size? = each(none, 0, 33)
@@ -392,6 +410,21 @@ test "impossible totals can't be ranked" {
     _ => 1.0,
     edit rng,
   ) fails Shortfall { rows: [0], .. }
+}
+
+fn refusal_of_nan(rows: [Int], columns: [Int]) -> Text {
+  var rng = random.new(2027)
+  _ = Ranking.of_yes_no_totals(Totals.new(rows, columns), F64.nan(), _ => 1.0, edit rng) catch e {
+    return "{e}"
+  }
+
+  "accepted"
+}
+
+// Impossible totals are refused ahead of an observed value that isn't a number.
+test refusal_of_nan {
+  [2, 0], [2, 0] => "no yes-or-no table has these totals: row 0 needs 2 yeses, but the columns can supply only 1"
+  [1, 1], [1, 1] => "the statistic isn't a number for some table with these totals"
 }
 
 // The share of two species's islands that have both, which is 0 / 0 if neither was found.
@@ -503,6 +536,35 @@ test "a statistic's own failure reaches the caller" {
     counts => if counts.cells[0][0] == 0 { fail EmptyCorner {} } else { 1.0 },
     edit rng,
   ) fails EmptyCorner {}
+}
+
+data BadCall {}
+
+fn fail_on(bad_call: Int, edit calls: Int) -> F64 {
+  calls += 1
+  if calls == bad_call { fail BadCall {} }
+  0.0
+}
+
+// With this seed, `of_yes_no` makes its second call on the run backward, and its sixth on the run
+// forward.
+test "a yes-or-no ranking stops at its statistic's own failure" {
+  call = each(2, 6)
+  found = five_species()
+  var rng = random.new(2027), calls = 0
+  if each(true, false) {
+    expect Ranking.of_yes_no(found, _ => fail_on(call, edit calls), edit rng, 6) fails BadCall {}
+  } else {
+    expect Ranking.of_yes_no_totals(
+      found.totals,
+      0.0,
+      _ => fail_on(call, edit calls),
+      edit rng,
+      6,
+    ) fails BadCall {}
+  }
+
+  expect calls == call
 }
 
 // Each row and column has one item, so every table has the same chi-square.

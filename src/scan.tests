@@ -99,6 +99,13 @@ test "counts that are too large for a float are compared exactly" {
   expect small.effect_size() is some(size) and are_near(large.effect_size(), -size)
 }
 
+test "the only table with its totals is every sample of its scan, whatever the spacing" {
+  var rng = random.new(2027)
+  scan = Scan.of_yes_no(YesNoTable.new([[1, 1, 1], [1, 1, 0], [1, 0, 0]]), edit rng, 9, spacing: 7)
+  expect "{scan}" == "3 items among 9 samples (from a chain, 0 trades apart)"
+  expect scan.items.map(pair => (pair.number, pair.tied)) == [(2, 9), (1, 9), (1, 9)]
+}
+
 test "a scan may have no items" {
   var rng = random.new(42)
   for scan in [

@@ -276,6 +276,32 @@ test "an item's summary leaves out what it doesn't have, and writes a huge count
   expect cell.summary(:low) == "observed 4611686018427387905, low p = 1.000, adjusted p = 1.000"
 }
 
+test "one sample that's one trade away is written in the singular, and has no effect size" {
+  observed = YesNoTable.new([[1, 0], [0, 1]])
+  var rng = random.new(2027)
+  ranking = Ranking.of_yes_no(observed, found => F64(found.shared(0, 1)), edit rng, 1, spacing: 1)
+  expect "{ranking}" == "of 1 sample (from a chain, 1 trade apart), 0 below, 1 tied and 0 above"
+  expect ranking.summary(:two_sided) == "observed 0.000, expected 0.000, two-sided p = 1.000"
+
+  scan = Scan.of_yes_no(observed, edit rng, 1, spacing: 1)
+  expect "{scan}" == "1 item among 1 sample (from a chain, 1 trade apart)"
+  expect scan.items[0].summary(:two_sided)
+    == "observed 0, expected 0.000, two-sided p = 1.000, adjusted p = 1.000"
+}
+
+test "a scan of large counts orders its findings, and shows a cell's exact mean" {
+  observed = CountTable.new([[250600, 249400, 500], [249400, 250600, 420]])
+  var rng = random.new(2027), twin = random.new(2027)
+  scan = Scan.of_counts(observed, edit rng, 2000)
+  expect scan.findings(:two_sided, 0.05).map(cell => cell.position)
+    == [(0, 1), (1, 1), (0, 2), (1, 2), (0, 0), (1, 0)]
+  expect scan.items[0].summary(:two_sided)
+    == "observed 250600, expected 250029.217, effect size 2.240, two-sided p = 0.018, adjusted p = 0.033"
+
+  ranking = Ranking.of_counts(observed, drawn => F64(drawn.cells[0][0]), edit twin, 2000)
+  expect math.sum(ranking.values) == 500_058_433.0
+}
+
 test "an item beyond every sample doesn't get a summary with a p-value of 0" {
   var rng = random.new(2027)
   cell = Scan.of_counts(CountTable.new([[40, 0], [0, 40]]), edit rng).items[0]

@@ -19,6 +19,12 @@ test "totals that no table can meet are refused, with the reason" {
   expect "{TotalsError.negative_column(0)}" == "column 0 has a negative total"
 }
 
+test "totals with two faults are refused for one of them" {
+  expect Totals.new([1, -1], [-1, 5]) fails :negative_row(1)
+  expect Totals.new([Int.max_value(), 1], [1]) fails :too_large
+  expect "{TotalsError.too_large}" == "the totals add up to more than 9223372036854775807"
+}
+
 test "the grand total may be any Int" {
   most = Int.max_value()
   expect Totals.new([most - 1, 1], [most]).grand_total == most

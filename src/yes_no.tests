@@ -19,6 +19,10 @@ test "cells that aren't a yes-or-no table are refused, with the place" {
   expect YesNoTable.new([[1, 0], [1]]) fails :uneven_row(1)
 }
 
+test "a cell that's neither 0 nor 1 is refused ahead of its row's length" {
+  expect YesNoTable.new([[1, 0], [2]]) fails :not_yes_or_no(1, 0)
+}
+
 test "all small totals are either met or impossible" {
   (height, width) = each((3, 3), (4, 3), (2, 5))
   for total in 0..=height * width {
