@@ -116,6 +116,22 @@ internal fn Chain.advance(edit self, edit rng: Rng) -> Int {
   trades
 }
 
+// Visits the next samples of a copy of this chain, which itself stays where it is.
+internal fn Chain.each_sample<E>(self, samples: Size, edit rng: Rng, visit: fn(YesNoTable) fails E)
+    fails E {
+  claim if succeeds {
+    YesNoTable.trade.calls.size == if samples == 0 { 0 } else { @warm_up_left + samples * @spacing }
+  } except [visit]
+
+  var chain = copy self
+  for taken in 0..samples {
+    invariant YesNoTable.trade.calls.size + chain.warm_up_left == @warm_up_left + taken * @spacing
+
+    _ = chain.advance(edit rng)
+    visit(chain.table)
+  }
+}
+
 // Leaving a row out of the trades loses no table, since every table has that row the same.
 pub proof fn idle_row_never_differs(
   one: [List<Int>],

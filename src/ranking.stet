@@ -8,6 +8,7 @@ import ./shortfall { Shortfall }
 import ./side { Side }
 import ./summary { Places, default_places, largest_exact, mean_text, number_text, summary_line }
 import ./totals { Totals }
+import ./walk { TwoWayWalk }
 import ./yes_no { YesNoTable }
 
 // With this many samples, a one-sided p-value is a multiple of 0.0001.
@@ -108,11 +109,8 @@ pub fn Ranking.of_count_totals<E>(
 }
 
 // Ranks a yes-or-no table among samples from a chain of trades that passes through it.
-//
-// This is the serial test of Besag and Clifford (1989). The observed table takes a random place in
-// the chain, which then runs both ways from there. If that table is just a random one, every place
-// is then alike, so the p-values are valid however slowly the chain mixes. Too short a spacing
-// makes a real pattern harder to detect, and can't invent one.
+// The p-values are valid however slowly the chain mixes. Too short a spacing makes a real pattern
+// harder to detect, and can't invent one.
 pub fn Ranking.of_yes_no<E>(
   observed: YesNoTable,
   statistic: fn(YesNoTable) -> F64 fails E,
@@ -134,14 +132,13 @@ pub fn Ranking.of_yes_no<E>(
   claim before Chain.advance(chain, _) { chain.table.totals == observed.totals } except [statistic]
 
   value = rankable(statistic(observed))
+  walk = TwoWayWalk.new(observed, spacing)
+  var values = List<F64>()
+  earlier = walk.each_sample(samples, edit rng, found => values.push(rankable(statistic(found))))
 
-  // Trades are reversible, so the run backward is made just as the run forward is.
-  start = Chain.new(observed, spacing, warm_up: 0)
-  earlier = rng.below(samples + 1)
-  var values = values_along(start, statistic, edit rng, earlier)
-  values.reverse()
-  values.append(values_along(start, statistic, edit rng, samples - earlier))
-  Ranking.new(value, values, :chain(start.spacing), tolerance)
+  // This puts the values in the chain's order.
+  values[..earlier].reverse()
+  Ranking.new(value, values, :chain(walk.start.spacing), tolerance)
 }
 
 // The same, for when only the table's totals and its statistic are known. The chain can't pass
@@ -172,7 +169,8 @@ pub fn Ranking.of_yes_no_totals<E>(
 
   start = Chain.new(YesNoTable.with_totals(totals), spacing, warm_up)
   value = rankable(observed)
-  values = values_along(start, statistic, edit rng, samples)
+  var values = List<F64>()
+  start.each_sample(samples, edit rng, found => values.push(rankable(statistic(found))))
   Ranking.new(value, values, :chain(start.spacing), tolerance)
 }
 
@@ -180,30 +178,6 @@ pub fn Ranking.of_yes_no_totals<E>(
 pub spec fn keeps_spacing(totals: Totals, spacing: Spacing?, apart: Int) -> Bool {
   if rows_that_can_trade(totals).size < 2 { return apart == 0 }
   if spacing is some(given) { apart == given } else { apart >= 1 }
-}
-
-fn values_along<E>(
-  start: Chain,
-  statistic: fn(YesNoTable) -> F64 fails E,
-  edit rng: Rng,
-  samples: Size,
-) -> List<F64> fails E | NotANumber {
-  claim if succeeds { result.size == samples }
-  claim if succeeds {
-    YesNoTable.trade.calls.size
-      == if samples == 0 { 0 } else { start.warm_up_left + samples * start.spacing }
-  } except [statistic]
-
-  var chain = copy start, values = List<F64>()
-  for taken in 0..samples {
-    invariant YesNoTable.trade.calls.size + chain.warm_up_left
-      == start.warm_up_left + taken * start.spacing
-
-    _ = chain.advance(edit rng)
-    values.push(rankable(statistic(chain.table)))
-  }
-
-  values
 }
 
 // Each value comes through here as soon as it's known, since a run of samples can take minutes.

@@ -2,7 +2,7 @@
 
 import random { Rng }
 import ./adjustment { Census, Rivals }
-import ./chain { Chain, Spacing }
+import ./chain { Spacing }
 import ./counts { CountTable }
 import ./items {
   ItemError, Position, cells_to_scan, is_good_cell, is_good_pair, pairs_to_scan, smaller_first,
@@ -15,6 +15,7 @@ import ./summary {
   Places, default_places, mean_text, p_text, p_units, rounding_keeps_order, summary_line,
 }
 import ./tally { Tallies }
+import ./walk { TwoWayWalk }
 import ./yes_no { YesNoTable }
 
 pub type Scan {
@@ -98,7 +99,7 @@ pub fn Scan.of_yes_no(
   }
 
   positions = pairs_to_scan(observed.totals.rows.size, items)
-  Scan.new(:yes_no(Chain.new(observed, spacing, warm_up: 0)), positions, samples, edit rng)
+  Scan.new(:yes_no(TwoWayWalk.new(observed, spacing)), positions, samples, edit rng)
 }
 
 // No table's most extreme item is known until the pools are full. Keeping every sample until then
