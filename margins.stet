@@ -6,13 +6,14 @@ pub module
 import ./src/cells
 import ./src/chain
 import ./src/counts
-import ./src/items
+import ./src/positions
 import ./src/ranking
 import ./src/sample
 import ./src/scan
 import ./src/shortfall
 import ./src/side
 import ./src/summary
+import ./src/ties
 import ./src/totals
 import ./src/yes_no
 
@@ -30,15 +31,15 @@ pub type Sample<Table: Owned> = sample.Sample<Table>
 pub type Origin = sample.Origin
 
 pub type Ranking = ranking.Ranking
-pub type Tolerance = ranking.Tolerance
+pub type Tolerance = ties.Tolerance
 pub type NotANumber = ranking.NotANumber
 
 pub type Scan = scan.Scan
 pub type Item = scan.Item
 pub type Side = side.Side
 pub type Level = scan.Level
-pub type Position = items.Position
-pub type ItemError = items.ItemError
-pub type ItemProblem = items.ItemProblem
+pub type Position = positions.Position
+pub type ItemError = positions.ItemError
+pub type ItemProblem = positions.ItemProblem
 
 pub type Places = summary.Places

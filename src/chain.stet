@@ -44,6 +44,12 @@ pub spec fn rows_that_can_trade(totals: Totals) -> [Int] {
   range_list(0, totals.rows.size).filter(row => can_trade(totals, row))
 }
 
+// Samples are as far apart as the caller asked, unless these totals leave nothing to trade.
+pub spec fn keeps_spacing(totals: Totals, spacing: Spacing?, apart: Int) -> Bool {
+  if rows_that_can_trade(totals).size < 2 { return apart == 0 }
+  if spacing is some(given) { apart == given } else { apart >= 1 }
+}
+
 // Starts a chain at this table. Before its first sample, it makes `warm_up` extra trades to forget
 // where it began. The defaults grow with the table, and are a rule of thumb.
 pub fn Chain.new(take start: YesNoTable, spacing: Spacing? = none, warm_up: Size? = none) -> Chain {

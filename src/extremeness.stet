@@ -1,6 +1,6 @@
 // How extreme a number is on one side, on a scale that a scan's items all share.
 
-import ./ranking { is_near }
+import ./ties { is_near }
 
 // A smaller `rarity` is more extreme. Between equal ones, so is a larger `distance`, which is in
 // standard deviations from the mean toward that side.

@@ -1,25 +1,16 @@
 // Where an observed statistic falls among the same statistic of random tables.
 
 import random { Rng }
-import ./chain { Chain, Spacing, rows_that_can_trade }
+import ./chain { Chain, Spacing, keeps_spacing }
 import ./counts { CountTable }
-import ./sample { Origin }
+import ./sample { Origin, default_samples }
 import ./shortfall { Shortfall }
 import ./side { Side }
 import ./summary { Places, default_places, largest_exact, mean_text, number_text, summary_line }
+import ./ties { Tolerance, default_tolerance, is_near }
 import ./totals { Totals }
 import ./walk { TwoWayWalk }
 import ./yes_no { YesNoTable }
-
-// With this many samples, a one-sided p-value is a multiple of 0.0001.
-internal const default_samples = 9999
-
-// Two values are tied if they're equal, or differ by less than this fraction of whichever is nearer
-// to 0. Two tables can have the same statistic and round it differently, and missing such ties
-// would make p-values too small.
-pub type Tolerance = F64 where 0.0 <= it < 1.0
-
-const default_tolerance = 1e-10
 
 // `below`, `tied` and `above` count the sampled `values` on each side of the observed one.
 pub type Ranking {
@@ -174,12 +165,6 @@ pub fn Ranking.of_yes_no_totals<E>(
   Ranking.new(value, values, :chain(start.spacing), tolerance)
 }
 
-// Samples are as far apart as the caller asked, unless these totals leave nothing to trade.
-pub spec fn keeps_spacing(totals: Totals, spacing: Spacing?, apart: Int) -> Bool {
-  if rows_that_can_trade(totals).size < 2 { return apart == 0 }
-  if spacing is some(given) { apart == given } else { apart >= 1 }
-}
-
 // Each value comes through here as soon as it's known, since a run of samples can take minutes.
 fn rankable(value: F64) -> F64 fails NotANumber {
   claim fails == value.is_nan()
@@ -218,11 +203,6 @@ fn Ranking.new(
   }
 
   Ranking { observed, values, below, tied, above, origin, tolerance }
-}
-
-// The comparison is strict so that an infinity is near nothing but itself.
-internal fn is_near(a: F64, b: F64, tolerance: Tolerance) -> Bool {
-  a == b or (a - b).abs() < tolerance * min(a.abs(), b.abs())
 }
 
 // The p-value for a statistic at least as high as the observed one.

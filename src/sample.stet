@@ -1,5 +1,8 @@
 // A random table, with the way that it was made.
 
+// With this many samples, a one-sided p-value is a multiple of 0.0001.
+internal const default_samples = 9999
+
 // Samples from one chain resemble their neighbors, so they carry less information than as many
 // independent ones would.
 pub type Origin =

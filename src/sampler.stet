@@ -2,7 +2,7 @@
 
 import random { Rng }
 import ./counts { CountTable }
-import ./items { Position }
+import ./positions { Position }
 import ./sample { Origin }
 import ./walk { TwoWayWalk }
 import ./yes_no { YesNoTable }

@@ -2,13 +2,12 @@
 
 import random { Rng }
 import ./adjustment { Census, Rivals }
-import ./chain { Spacing }
+import ./chain { Spacing, keeps_spacing }
 import ./counts { CountTable }
-import ./items {
+import ./positions {
   ItemError, Position, cells_to_scan, is_good_cell, is_good_pair, pairs_to_scan, smaller_first,
 }
-import ./ranking { default_samples, keeps_spacing }
-import ./sample { Origin }
+import ./sample { Origin, default_samples }
 import ./sampler { Sampler }
 import ./side { Side }
 import ./summary {
