@@ -6,6 +6,7 @@ pub module
 import ./src/cells
 import ./src/chain
 import ./src/counts
+import ./src/item
 import ./src/positions
 import ./src/ranking
 import ./src/sample
@@ -35,7 +36,7 @@ pub type Tolerance = ties.Tolerance
 pub type NotANumber = ranking.NotANumber
 
 pub type Scan = scan.Scan
-pub type Item = scan.Item
+pub type Item = item.Item
 pub type Side = side.Side
 pub type Level = scan.Level
 pub type Position = positions.Position

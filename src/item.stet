@@ -1,0 +1,119 @@
+// One pair or cell of a scan, with its own p-values and its adjusted ones.
+
+import ./adjustment { Rivals }
+import ./positions { Position }
+import ./side { Side }
+import ./summary {
+  Places, default_places, mean_text, p_text, p_units, rounding_keeps_order, summary_line,
+}
+import ./tally { Tallies }
+
+// A pair of rows or a cell. Its `number` in the observed table is how many columns the rows share,
+// or the cell's count. `below`, `tied` and `above` count the samples on each side of that.
+pub type Item {
+  pub readonly position: Position,
+  pub readonly number: Int,
+  pub readonly below: Size,
+  pub readonly tied: Size,
+  pub readonly above: Size,
+  mean_of_samples: F64?,
+  exact_sum: i128?,
+  deviations_above_mean: F64?,
+  rivals: Rivals,
+}
+  claim @below + @tied < @rivals.low <= @below + @tied + @above + 1
+  claim @above + @tied < @rivals.high <= @below + @tied + @above + 1
+  claim @rivals.two_sided <= @below + @tied + @above + 1
+
+internal fn Item.new(position: Position, tallies: Tallies, at: Int, rivals: Rivals) -> Item {
+  // A table in which this item is as far out is a rival, so no adjusted p-value is below its own.
+  require tallies.samples - tallies.above[at] + 1 <= rivals.low <= tallies.samples + 1
+  require tallies.samples - tallies.below[at] + 1 <= rivals.high <= tallies.samples + 1
+  require rivals.two_sided <= tallies.samples + 1
+
+  Item {
+    position,
+    number: tallies.observed[at],
+    below: tallies.below[at],
+    tied: tallies.samples - tallies.below[at] - tallies.above[at],
+    above: tallies.above[at],
+    mean_of_samples: tallies.mean(at),
+    exact_sum: tallies.exact_sum(at),
+    deviations_above_mean: tallies.effect_size(at),
+    rivals,
+  }
+}
+
+// The item's own p-value for a number at least as low as the observed one.
+pub fn Item.p_low(self) -> F64 { @share_of_tables(@below + @tied + 1) }
+
+// The item's own p-value for a number at least as high as the observed one.
+pub fn Item.p_high(self) -> F64 { @share_of_tables(@above + @tied + 1) }
+
+// Twice the smaller of the item's own one-sided p-values, and at most 1.
+pub fn Item.p_two_sided(self) -> F64 { min(1.0, 2.0 * min(@p_low(), @p_high())) }
+
+// The share of the tables in which some scanned item is at least as extreme on the low side.
+pub fn Item.adjusted_low(self) -> F64 {
+  claim 0.0 < @p_low() <= result <= 1.0
+
+  @share_of_tables(@rivals.low)
+}
+
+// The share of the tables in which some scanned item is at least as extreme on the high side.
+pub fn Item.adjusted_high(self) -> F64 {
+  claim 0.0 < @p_high() <= result <= 1.0
+
+  @share_of_tables(@rivals.high)
+}
+
+// The same with each number on its more extreme side, or the item's own two-sided p-value if that's
+// larger.
+pub fn Item.adjusted_two_sided(self) -> F64 {
+  claim 0.0 < @p_two_sided() <= result <= 1.0
+
+  max(@share_of_tables(@rivals.two_sided), @p_two_sided())
+}
+
+internal fn Item.own(self, side: Side) -> F64 {
+  match side {
+    :low => @p_low()
+    :high => @p_high()
+    :two_sided => @p_two_sided()
+  }
+}
+
+internal fn Item.adjusted(self, side: Side) -> F64 {
+  match side {
+    :low => @adjusted_low()
+    :high => @adjusted_high()
+    :two_sided => @adjusted_two_sided()
+  }
+}
+
+// The tables are the samples and the observed one.
+fn Item.share_of_tables(self, tables: Int) -> F64 { F64(tables) / F64(@below + @tied + @above + 1) }
+
+// The mean of the item's numbers in the samples, or none if there are no samples.
+pub fn Item.mean(self) -> F64? { @mean_of_samples }
+
+// How many standard deviations the observed number is above that mean. It's none if the item has
+// the same number in every sample.
+pub fn Item.effect_size(self) -> F64? { @deviations_above_mean }
+
+// One line for a paper, like a ranking's, that ends with the adjusted p-value for the same side. It
+// leaves out the position, so that the caller can put their own names in front.
+pub fn Item.summary(self, side: Side, places: Places = default_places) -> Text {
+  claim never panics
+
+  mean = mean_text(@mean(), @exact_sum, @below + @tied + @above, places)
+  line = summary_line("{@number}", mean, @effect_size(), side, @own(side), places)
+  "{line}, adjusted {p_text(@adjusted(side), places)}"
+}
+
+// The adjusted p-value isn't below the item's own, even once they're rounded for a summary.
+pub proof fn rounded_adjusted_is_not_below_own(item: Item, side: Side, places: Places) {
+  claim p_units(item.own(side), places) <= p_units(item.adjusted(side), places)
+
+  rounding_keeps_order(item.own(side), item.adjusted(side), places)
+}
