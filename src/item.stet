@@ -3,6 +3,7 @@
 import ./adjustment { Rivals }
 import ./positions { Position }
 import ./side { Side }
+import ./standing { Standing }
 import ./summary {
   Places, default_places, mean_text, p_text, p_units, rounding_keeps_order, summary_line,
 }
@@ -21,9 +22,9 @@ pub type Item {
   deviations_above_mean: F64?,
   rivals: Rivals,
 }
-  claim @below + @tied < @rivals.low <= @below + @tied + @above + 1
-  claim @above + @tied < @rivals.high <= @below + @tied + @above + 1
-  claim @rivals.two_sided <= @below + @tied + @above + 1
+  claim @standing().tables_as_low() <= @rivals.low <= @standing().tables()
+  claim @standing().tables_as_high() <= @rivals.high <= @standing().tables()
+  claim @rivals.two_sided <= @standing().tables()
 
 internal fn Item.new(position: Position, tallies: Tallies, at: Int, rivals: Rivals) -> Item {
   // A table in which this item is as far out is a rival, so no adjusted p-value is below its own.
@@ -45,26 +46,26 @@ internal fn Item.new(position: Position, tallies: Tallies, at: Int, rivals: Riva
 }
 
 // The item's own p-value for a number at least as low as the observed one.
-pub fn Item.p_low(self) -> F64 { @share_of_tables(@below + @tied + 1) }
+pub fn Item.p_low(self) -> F64 { @own(:low) }
 
 // The item's own p-value for a number at least as high as the observed one.
-pub fn Item.p_high(self) -> F64 { @share_of_tables(@above + @tied + 1) }
+pub fn Item.p_high(self) -> F64 { @own(:high) }
 
 // Twice the smaller of the item's own one-sided p-values, and at most 1.
-pub fn Item.p_two_sided(self) -> F64 { min(1.0, 2.0 * min(@p_low(), @p_high())) }
+pub fn Item.p_two_sided(self) -> F64 { @own(:two_sided) }
 
 // The share of the tables in which some scanned item is at least as extreme on the low side.
 pub fn Item.adjusted_low(self) -> F64 {
   claim 0.0 < @p_low() <= result <= 1.0
 
-  @share_of_tables(@rivals.low)
+  @standing().share_of(@rivals.low)
 }
 
 // The share of the tables in which some scanned item is at least as extreme on the high side.
 pub fn Item.adjusted_high(self) -> F64 {
   claim 0.0 < @p_high() <= result <= 1.0
 
-  @share_of_tables(@rivals.high)
+  @standing().share_of(@rivals.high)
 }
 
 // The same with each number on its more extreme side, or the item's own two-sided p-value if that's
@@ -72,16 +73,10 @@ pub fn Item.adjusted_high(self) -> F64 {
 pub fn Item.adjusted_two_sided(self) -> F64 {
   claim 0.0 < @p_two_sided() <= result <= 1.0
 
-  max(@share_of_tables(@rivals.two_sided), @p_two_sided())
+  max(@standing().share_of(@rivals.two_sided), @p_two_sided())
 }
 
-internal fn Item.own(self, side: Side) -> F64 {
-  match side {
-    :low => @p_low()
-    :high => @p_high()
-    :two_sided => @p_two_sided()
-  }
-}
+internal fn Item.own(self, side: Side) -> F64 { @standing().p_value(side) }
 
 internal fn Item.adjusted(self, side: Side) -> F64 {
   match side {
@@ -91,8 +86,7 @@ internal fn Item.adjusted(self, side: Side) -> F64 {
   }
 }
 
-// The tables are the samples and the observed one.
-fn Item.share_of_tables(self, tables: Int) -> F64 { F64(tables) / F64(@below + @tied + @above + 1) }
+fn Item.standing(self) -> Standing { Standing { below: @below, tied: @tied, above: @above } }
 
 // The mean of the item's numbers in the samples, or none if there are no samples.
 pub fn Item.mean(self) -> F64? { @mean_of_samples }
@@ -106,8 +100,8 @@ pub fn Item.effect_size(self) -> F64? { @deviations_above_mean }
 pub fn Item.summary(self, side: Side, places: Places = default_places) -> Text {
   claim never panics
 
-  mean = mean_text(@mean(), @exact_sum, @below + @tied + @above, places)
-  line = summary_line("{@number}", mean, @effect_size(), side, @own(side), places)
+  mean = mean_text(@mean(), @exact_sum, @standing().samples(), places)
+  line = summary_line("{@number}", mean, @effect_size(), @standing(), side, places)
   "{line}, adjusted {p_text(@adjusted(side), places)}"
 }
 

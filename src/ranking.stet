@@ -6,6 +6,7 @@ import ./counts { CountTable }
 import ./sample { Origin, default_samples }
 import ./shortfall { Shortfall }
 import ./side { Side }
+import ./standing { Standing }
 import ./summary { Places, default_places, largest_exact, mean_text, number_text, summary_line }
 import ./ties { Tolerance, default_tolerance, is_near }
 import ./totals { Totals }
@@ -213,7 +214,7 @@ pub fn Ranking.p_high(self) -> F64 {
   claim 0.0 < result <= 1.0
   claim result >= F64(@values.count(value => value >= @observed) + 1) / F64(@values.size + 1)
 
-  @share_with_observed(@above + @tied)
+  @standing().p_value(:high)
 }
 
 // The p-value for a statistic at least as low as the observed one.
@@ -224,7 +225,7 @@ pub fn Ranking.p_low(self) -> F64 {
   claim 0.0 < result <= 1.0
   claim result >= F64(@values.count(value => value <= @observed) + 1) / F64(@values.size + 1)
 
-  @share_with_observed(@below + @tied)
+  @standing().p_value(:low)
 }
 
 // Twice the smaller of the one-sided p-values, and at most 1.
@@ -233,13 +234,10 @@ pub fn Ranking.p_two_sided(self) -> F64 {
   claim result <= 2.0 * @p_low() and result <= 2.0 * @p_high()
   claim result == 2.0 * @p_low() or result == 2.0 * @p_high() or result == 1.0
 
-  min(1.0, 2.0 * min(@p_low(), @p_high()))
+  @standing().p_value(:two_sided)
 }
 
-// The observed table is one of the possible tables, so it counts as a sample too.
-fn Ranking.share_with_observed(self, samples: Int) -> F64 {
-  F64(samples + 1) / F64(@values.size + 1)
-}
+fn Ranking.standing(self) -> Standing { Standing { below: @below, tied: @tied, above: @above } }
 
 // The mean of the sampled values, or none if there are none or it isn't finite.
 pub fn Ranking.mean(self) -> F64? {
@@ -282,14 +280,8 @@ fn finite(number: F64) -> F64? {
 pub fn Ranking.summary(self, side: Side, places: Places = default_places) -> Text {
   claim never panics
 
-  p = match side {
-    :low => @p_low()
-    :high => @p_high()
-    :two_sided => @p_two_sided()
-  }
-
   mean = mean_text(@mean(), @exact_sum(), @values.size, places)
-  summary_line(number_text(@observed, places), mean, @effect_size(), side, p, places)
+  summary_line(number_text(@observed, places), mean, @effect_size(), @standing(), side, places)
 }
 
 // The sum of the sampled values, or none if one isn't a whole number of up to 15 digits.

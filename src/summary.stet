@@ -1,6 +1,7 @@
 // Sums up a result in one line, with its numbers as a journal would print them.
 
 import ./side { Side, side_text }
+import ./standing { Standing }
 
 // How many decimal places a summary's numbers are rounded to.
 pub type Places = Int where 1 <= it <= 9
@@ -16,14 +17,14 @@ internal fn summary_line(
   observed: Str,
   mean: Text?,
   effect_size: F64?,
+  standing: Standing,
   side: Side,
-  p: F64,
   places: Places,
 ) -> Text {
   var line = "observed {observed}"
   if mean is some(expected) { line.add(", expected {expected}") }
   if effect_size is some(size) { line.add(", effect size {number_text(size, places)}") }
-  line + ", {side_text(side)} {p_text(p, places)}"
+  line + ", {side_text(side)} {p_text(standing.p_value(side), places)}"
 }
 
 // `exact_sum` is none unless the samples are all whole numbers, and none is beyond `largest_exact`.
