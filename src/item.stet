@@ -1,13 +1,12 @@
 // One pair or cell of a scan, with its own p-values and its adjusted ones.
 
 import ./adjustment { Rivals }
+import ./mean { Mean }
 import ./positions { Position }
 import ./side { Side }
 import ./standing { Standing }
-import ./summary {
-  Places, default_places, mean_text, p_text, p_units, rounding_keeps_order, summary_line,
-}
-import ./tally { Tallies }
+import ./summary { Places, default_places, p_text, p_units, rounding_keeps_order, summary_line }
+import ./tally { Tally }
 
 // A pair of rows or a cell. Its `number` in the observed table is how many columns the rows share,
 // or the cell's count. `below`, `tied` and `above` count the samples on each side of that.
@@ -17,30 +16,29 @@ pub type Item {
   pub readonly below: Size,
   pub readonly tied: Size,
   pub readonly above: Size,
-  mean_of_samples: F64?,
-  exact_sum: i128?,
-  deviations_above_mean: F64?,
+  mean: Mean?,
+  effect_size: F64?,
   rivals: Rivals,
 }
   claim @standing().tables_as_low() <= @rivals.low <= @standing().tables()
   claim @standing().tables_as_high() <= @rivals.high <= @standing().tables()
   claim @rivals.two_sided <= @standing().tables()
 
-internal fn Item.new(position: Position, tallies: Tallies, at: Int, rivals: Rivals) -> Item {
+internal fn Item.new(position: Position, tally: Tally, rivals: Rivals) -> Item {
   // A table in which this item is as far out is a rival, so no adjusted p-value is below its own.
-  require tallies.samples - tallies.above[at] + 1 <= rivals.low <= tallies.samples + 1
-  require tallies.samples - tallies.below[at] + 1 <= rivals.high <= tallies.samples + 1
-  require rivals.two_sided <= tallies.samples + 1
+  require tally.standing.tables_as_low() <= rivals.low <= tally.standing.tables()
+  require tally.standing.tables_as_high() <= rivals.high <= tally.standing.tables()
+  require rivals.two_sided <= tally.standing.tables()
 
+  Standing { below, tied, above } = tally.standing
   Item {
     position,
-    number: tallies.observed[at],
-    below: tallies.below[at],
-    tied: tallies.samples - tallies.below[at] - tallies.above[at],
-    above: tallies.above[at],
-    mean_of_samples: tallies.mean(at),
-    exact_sum: tallies.exact_sum(at),
-    deviations_above_mean: tallies.effect_size(at),
+    number: tally.number,
+    below,
+    tied,
+    above,
+    mean: tally.mean,
+    effect_size: tally.effect_size,
     rivals,
   }
 }
@@ -89,19 +87,18 @@ internal fn Item.adjusted(self, side: Side) -> F64 {
 fn Item.standing(self) -> Standing { Standing { below: @below, tied: @tied, above: @above } }
 
 // The mean of the item's numbers in the samples, or none if there are no samples.
-pub fn Item.mean(self) -> F64? { @mean_of_samples }
+pub fn Item.mean(self) -> F64? { @mean?.value }
 
 // How many standard deviations the observed number is above that mean. It's none if the item has
 // the same number in every sample.
-pub fn Item.effect_size(self) -> F64? { @deviations_above_mean }
+pub fn Item.effect_size(self) -> F64? { @effect_size }
 
 // One line for a paper, like a ranking's, that ends with the adjusted p-value for the same side. It
 // leaves out the position, so that the caller can put their own names in front.
 pub fn Item.summary(self, side: Side, places: Places = default_places) -> Text {
   claim never panics
 
-  mean = mean_text(@mean(), @exact_sum, @standing().samples(), places)
-  line = summary_line("{@number}", mean, @effect_size(), @standing(), side, places)
+  line = summary_line("{@number}", @mean, @effect_size, @standing(), side, places)
   "{line}, adjusted {p_text(@adjusted(side), places)}"
 }
 

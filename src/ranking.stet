@@ -3,11 +3,12 @@
 import random { Rng }
 import ./chain { Chain, Spacing, keeps_spacing }
 import ./counts { CountTable }
+import ./mean { Mean, effect_size_of, mean_of }
 import ./sample { Origin, default_samples }
 import ./shortfall { Shortfall }
 import ./side { Side }
 import ./standing { Standing }
-import ./summary { Places, default_places, largest_exact, mean_text, number_text, summary_line }
+import ./summary { Places, default_places, number_text, summary_line }
 import ./ties { Tolerance, default_tolerance, is_near }
 import ./totals { Totals }
 import ./walk { TwoWayWalk }
@@ -240,59 +241,19 @@ pub fn Ranking.p_two_sided(self) -> F64 {
 fn Ranking.standing(self) -> Standing { Standing { below: @below, tied: @tied, above: @above } }
 
 // The mean of the sampled values, or none if there are none or it isn't finite.
-pub fn Ranking.mean(self) -> F64? {
-  scale = @safe_scale()
-
-  // Measuring from one of the values makes the mean exact when they're all the same.
-  base = scale * try @values.first()
-  var offset = 0.0
-  for value in @values { offset += (scale * value - base) / F64(@values.size) }
-  finite((base + offset) / scale)
-}
+pub fn Ranking.mean(self) -> F64? { mean_of(@values) }
 
 // How many standard deviations the observed value is above the mean of the sampled ones. It's none
 // if those are all tied with each other, or the answer isn't finite.
-pub fn Ranking.effect_size(self) -> F64? {
-  mean = try @mean()
-  if is_near(try @values.min(), try @values.max(), @tolerance) { return none }
-
-  scale = @safe_scale()
-
-  // Unlike a sum of squares, `hypot` copes with very large and very small values.
-  var distance = 0.0
-  for value in @values { distance = distance.hypot(scale * value - scale * mean) }
-  deviation = distance / F64(@values.size - 1).sqrt()
-  finite((scale * @observed - scale * mean) / deviation)
-}
-
-// A factor that keeps the distances between the values from overflowing. It's a power of 2, so it
-// adds no rounding.
-fn Ranking.safe_scale(self) -> F64 {
-  if @values.any(value => value.abs() > 1e270) { 1.0 / F64(1 << 62) } else { 1.0 }
-}
-
-fn finite(number: F64) -> F64? {
-  if number.is_finite() { number } else { none }
-}
+pub fn Ranking.effect_size(self) -> F64? { effect_size_of(@observed, @values, @tolerance) }
 
 // One line for a paper: "observed 16.125, expected 4.118, effect size 4.064, high p = 0.006".
 // A p-value that would round to zero is given as a bound, as in "high p < 0.001".
 pub fn Ranking.summary(self, side: Side, places: Places = default_places) -> Text {
   claim never panics
 
-  mean = mean_text(@mean(), @exact_sum(), @values.size, places)
-  summary_line(number_text(@observed, places), mean, @effect_size(), @standing(), side, places)
-}
-
-// The sum of the sampled values, or none if one isn't a whole number of up to 15 digits.
-fn Ranking.exact_sum(self) -> i128? {
-  var sum: i128 = 0
-  for value in @values {
-    if value != value.round() { return none }
-    sum += try value.to_int(-largest_exact, largest_exact)
-  }
-
-  sum
+  observed = number_text(@observed, places)
+  summary_line(observed, Mean.of_values(@values), @effect_size(), @standing(), side, places)
 }
 
 Ranking is Shown {

@@ -109,7 +109,8 @@ fn Scan.new(sampler: Sampler, positions: [Position], samples: Size, edit rng: Rn
   sampler.each_sample(positions, samples, edit replay, numbers => peaks.add(numbers))
 
   rivals = peaks.rivals(observed)
-  items = List.filled_by(positions.size, at => Item.new(positions[at], tallies, at, rivals[at]))
+  items =
+    List.filled_by(positions.size, at => Item.new(positions[at], tallies.of_item(at), rivals[at]))
   Scan { items, samples, origin: sampler.origin() }
 }
 

@@ -1,5 +1,6 @@
 // Sums up a result in one line, with its numbers as a journal would print them.
 
+import ./mean { Mean }
 import ./side { Side, side_text }
 import ./standing { Standing }
 
@@ -8,31 +9,24 @@ pub type Places = Int where 1 <= it <= 9
 
 internal const default_places = 3
 
-// A mean of whole numbers no larger than this is shown exactly. A float holds each of them, so a
-// ranking and a scan see the same numbers.
-internal const largest_exact = 999_999_999_999_999
-
 // The part that a ranking's summary and an item's have in common.
 internal fn summary_line(
   observed: Str,
-  mean: Text?,
+  mean: Mean?,
   effect_size: F64?,
   standing: Standing,
   side: Side,
   places: Places,
 ) -> Text {
   var line = "observed {observed}"
-  if mean is some(expected) { line.add(", expected {expected}") }
+  if mean is some(expected) { line.add(", expected {mean_text(expected, places)}") }
   if effect_size is some(size) { line.add(", effect size {number_text(size, places)}") }
   line + ", {side_text(side)} {p_text(standing.p_value(side), places)}"
 }
 
-// `exact_sum` is none unless the samples are all whole numbers, and none is beyond `largest_exact`.
-// The float won't do for those, since it can be just under a mean that's exactly halfway.
-internal fn mean_text(mean: F64?, exact_sum: i128?, samples: Int, places: Places) -> Text? {
-  sum = exact_sum else return number_text(try mean, places)
+fn mean_text(mean: Mean, places: Places) -> Text {
   one = 10.pow(places)
-  units = try sum.mul_div(one, samples, :half_up)  // This is none if there are no samples.
+  units = mean.exactly_times(one) else return number_text(mean.value, places)
   sign = if units < 0 { "-" } else { "" }
   "{sign}{(units / one).abs()}.{Int(units % one).abs().zero_pad(places)}"
 }

@@ -1,15 +1,19 @@
 // Where each item's number falls among its numbers in the samples. A scan has too many of those to
 // keep, so they're added up as they come.
 
-import ./summary { largest_exact }
+import ./mean { Mean, largest_exact }
+import ./standing { Standing }
+
+// One item's observed number, and how it compares with that item's numbers in the samples.
+internal data Tally { number: Int, standing: Standing, mean: Mean?, effect_size: F64? }
 
 // Each list has an entry for each item. That's faster than a list of records, since the loops over
 // them can be vectorized.
 internal type Tallies {
   internal readonly samples: Int = 0,
-  internal readonly observed: List<Int>,
-  internal readonly below: List<Int>,
-  internal readonly above: List<Int>,
+  observed: List<Int>,
+  below: List<Int>,
+  above: List<Int>,
   largest: List<Int>,
   // The sums are of distances from the first sample, so that large numbers lose no precision. Even
   // the largest counts vary so little that an Int holds the distances of billions of samples.
@@ -49,16 +53,29 @@ internal simd fn Tallies.add(edit self, numbers: [Int]) {
   }
 }
 
-internal fn Tallies.mean(self, at: Int) -> F64? {
-  if @samples == 0 { none } else { F64(@base[at]) + F64(@sum[at]) / F64(@samples) }
+// Takes an item's place in the scan.
+internal fn Tallies.of_item(self, at: Int) -> Tally {
+  (below, above) = (@below[at], @above[at])
+  Tally {
+    number: @observed[at],
+    standing: Standing { below, tied: @samples - below - above, above },
+    mean: @mean(at),
+    effect_size: @effect_size(at),
+  }
+}
+
+fn Tallies.mean(self, at: Int) -> Mean? {
+  if @samples == 0 { return none }
+  value = F64(@base[at]) + F64(@sum[at]) / F64(@samples)
+  Mean { value, samples: @samples, exact_sum: @exact_sum(at) }
 }
 
 // The sum of the numbers, or none if one has more than 15 digits. No number is negative.
-internal fn Tallies.exact_sum(self, at: Int) -> i128? {
+fn Tallies.exact_sum(self, at: Int) -> i128? {
   if @largest[at] > largest_exact { none } else { i128(@base[at]) * @samples + @sum[at] }
 }
 
-internal fn Tallies.effect_size(self, at: Int) -> F64? {
+fn Tallies.effect_size(self, at: Int) -> F64? {
   if @sum_of_squares[at] == 0.0 { return none }
   mean_offset = F64(@sum[at]) / F64(@samples)
   variance = (@sum_of_squares[at] - F64(@sum[at]) * mean_offset) / F64(@samples - 1)
