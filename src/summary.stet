@@ -25,13 +25,19 @@ internal fn summary_line(
 }
 
 fn mean_text(mean: Mean, places: Places) -> Text {
-  one = 10.pow(places)
-  units = mean.exactly_times(one) else return number_text(mean.value, places)
+  units = mean.exactly_times(units_in_one(places)) else return number_text(mean.value, places)
+  units_text(units, places)
+}
+
+// Writes a whole number of units of the last place, so 1,625 with three places is 1.625.
+fn units_text(units: i128, places: Places) -> Text {
+  one = units_in_one(places)
   sign = if units < 0 { "-" } else { "" }
   "{sign}{(units / one).abs()}.{Int(units % one).abs().zero_pad(places)}"
 }
 
-// A number that shows as zero has no minus sign.
+// Writes a float, which may have far too many units to count. One that shows as zero has no minus
+// sign.
 internal fn number_text(number: F64, places: Places) -> Text {
   digits = number.abs().to_fixed(places)
   if number < 0.0 and digits != 0.0.to_fixed(places) { "-{digits}" } else { digits }
@@ -39,22 +45,20 @@ internal fn number_text(number: F64, places: Places) -> Text {
 
 // A p-value is never 0, so one that would show as zero is given as a bound.
 internal fn p_text(p: F64, places: Places) -> Text {
-  units = p_units(p, places)
-  if units == 0.0 {
-    "p < 0.{1.zero_pad(places)}"
-  } else {
-    "p = {(units / units_in_one(places)).to_fixed(places)}"
-  }
+  proved require 0.0 < p <= 1.0
+
+  units = p_units(p, places).to_int() else panic("a p-value is at most 1")
+  if units == 0 { "p < {units_text(1, places)}" } else { "p = {units_text(units, places)}" }
 }
 
 // Rounds a p-value to whole units of the last place. It's a fraction that's often exactly halfway,
 // as 55 in 10,000 is at three places. Its float may be just under that, so it's raised a little
 // first, and a half never favors the table.
 internal fn p_units(p: F64, places: Places) -> F64 {
-  (p * (1.0 + F64.epsilon()) * units_in_one(places)).round()
+  (p * (1.0 + F64.epsilon()) * F64(units_in_one(places))).round()
 }
 
-fn units_in_one(places: Places) -> F64 { F64(10.pow(places)) }
+fn units_in_one(places: Places) -> Int { 10.pow(places) }
 
 // Rounding never puts two p-values the other way round.
 internal proof fn rounding_keeps_order(smaller: F64, larger: F64, places: Places) {
