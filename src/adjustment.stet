@@ -4,7 +4,7 @@
 //
 // The tables are shown twice: first to a Census, which fills the pools, and then to its Peaks.
 
-import ./extremeness { Extremeness, more_extreme }
+import ./extremeness { Extremeness, least_extreme, more_extreme }
 import ./histogram { Histogram }
 import ./pool { Pool }
 
@@ -52,9 +52,10 @@ internal fn Census.finish(take self) -> Peaks {
 
 // Takes each item's number in one of the tables that the census saw.
 internal fn Peaks.add(edit self, numbers: [Int]) {
-  var low = Extremeness { rarity: Int.max_value(), distance: 0.0 }, high = low
+  var low = least_extreme, high = least_extreme
   for group in @groups {
-    // This saves time in a nearly nested table, whose pools are many and hardly vary.
+    // Skipping a pool that can't raise either peak only saves time. It matters in a nearly nested
+    // table, whose pools are many and hardly vary.
     if not group.utmost.exceeds(low) and not group.utmost.exceeds(high) { continue }
 
     // Within a pool, only the lowest and the highest number can be the most extreme.
@@ -64,11 +65,12 @@ internal fn Peaks.add(edit self, numbers: [Int]) {
       highest = max(highest, numbers[member])
     }
 
-    if group.pool.may_be_low(lowest, low.rarity) {
+    // These two tests only save time too. Without them, the peaks would be the same.
+    if group.pool.is_worth_low_search(lowest, low.rarity) {
       low = more_extreme(low, group.pool.low_side(lowest))
     }
 
-    if group.pool.may_be_high(highest, high.rarity) {
+    if group.pool.is_worth_high_search(highest, high.rarity) {
       high = more_extreme(high, group.pool.high_side(highest))
     }
   }

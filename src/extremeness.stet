@@ -6,6 +6,9 @@ import ./ties { is_near }
 // standard deviations from the mean toward that side.
 internal data Extremeness { rarity: Int, distance: F64 }
 
+// Every number in a pool is more extreme than this, so a search for the most extreme starts here.
+internal const least_extreme = Extremeness { rarity: Int.max_value(), distance: 0.0 }
+
 // Two pools can give the same distance and round it differently, and missing such ties would make
 // adjusted p-values too small.
 const distance_tolerance = 1e-10

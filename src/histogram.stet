@@ -14,23 +14,29 @@ internal type Histogram { slots: List<Slot>, used: Int }
 
 internal fn Histogram.new() -> Histogram { Histogram { slots: List.filled(2, unused), used: 0 } }
 
+// Most numbers are already in the first slot that they try, so only that case is inlined.
 internal inline fn Histogram.add(edit self, number: Int) {
   edit slot = @slots[number & (@slots.size - 1)]
-  if slot.number == number { slot.times += 1 } else { @add_elsewhere(number) }
+  if slot.number == number { slot.times += 1 } else { @add_by_search(number) }
 }
 
-fn Histogram.add_elsewhere(edit self, number: Int) {
+// Adds any number, whether it's new or has come up before.
+fn Histogram.add_by_search(edit self, number: Int) {
   edit slot = @slots[place_of(number, @slots)]
   if slot == unused { @used += 1 }
   slot = Slot { number, times: slot.times + 1 }
   if 4 * @used > 3 * @slots.size { @slots = doubled(@slots) }
 }
 
+// This is 2^64 divided by the golden ratio. Multiplying by it gives similar numbers very different
+// high bits, so two that collide seldom take the same steps from there.
+const golden_multiplier: u64 = 0x9e37_79b9_7f4a_7c15
+
 // The slot that has this number, or else the unused one where it belongs.
 fn place_of(number: Int, slots: [Slot]) -> Int {
   // Steps of 1 would be slow to leave a long run of consecutive numbers. Any odd step reaches every
   // slot.
-  step = Int((u64(number) *% 0x9e37_79b9_7f4a_7c15) >> 32) | 1
+  step = Int((u64(number) *% golden_multiplier) >> 32) | 1
   var at = number & (slots.size - 1)
   while slots[at].number != number and slots[at] != unused { at = (at + step) & (slots.size - 1) }
   at

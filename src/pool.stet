@@ -44,13 +44,15 @@ internal fn Pool.high_side(self, number: Int) -> Extremeness {
   Extremeness { rarity: as_high.ceil_div(@items), distance: @deviations_above_mean(number) }
 }
 
-// Says, without a search, whether one of the pool's numbers might have this rarity or a smaller
-// one. It can't if too many different numbers are further out.
-internal fn Pool.may_be_low(self, number: Int, rarity: Int) -> Bool {
+// Says whether it's worth the search that `low_side` makes, for a caller that only wants this
+// rarity or a smaller one. It isn't if too many different numbers are further out. A yes promises
+// nothing.
+internal fn Pool.is_worth_low_search(self, number: Int, rarity: Int) -> Bool {
   i128(rarity) * @items >= @numbers.size or number < @numbers[rarity * @items]
 }
 
-internal fn Pool.may_be_high(self, number: Int, rarity: Int) -> Bool {
+// The same, for `high_side`.
+internal fn Pool.is_worth_high_search(self, number: Int, rarity: Int) -> Bool {
   i128(rarity) * @items >= @numbers.size or number > @numbers[@numbers.size - 1 - rarity * @items]
 }
 

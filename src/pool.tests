@@ -40,11 +40,11 @@ test "a number is only passed over if it's less rare than was asked" (
   pool = pool_of(1 + items % 4, numbers.map(number => Int(number)))
   for number in numbers {
     for rarity in pool.low_side(number).rarity..=numbers.size {
-      expect pool.may_be_low(number, rarity)
+      expect pool.is_worth_low_search(number, rarity)
     }
 
     for rarity in pool.high_side(number).rarity..=numbers.size {
-      expect pool.may_be_high(number, rarity)
+      expect pool.is_worth_high_search(number, rarity)
     }
   }
 }

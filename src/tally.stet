@@ -14,6 +14,7 @@ internal type Tallies {
   observed: List<Int>,
   below: List<Int>,
   above: List<Int>,
+  // An item's largest sampled number is only kept to decide whether its mean is shown exactly.
   largest: List<Int>,
   // The sums are of distances from the first sample, so that large numbers lose no precision. Even
   // the largest counts vary so little that an Int holds the distances of billions of samples.
