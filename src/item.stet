@@ -98,8 +98,9 @@ pub fn Item.effect_size(self) -> F64? { @effect_size }
 pub fn Item.summary(self, side: Side, places: Places = default_places) -> Text {
   claim never panics
 
-  line = summary_line("{@number}", @mean, @effect_size, @standing(), side, places)
-  "{line}, adjusted {p_text(@adjusted(side), places)}"
+  var line = summary_line("{@number}", @mean, @effect_size, @standing(), side, places)
+  line.add(", adjusted {p_text(@adjusted(side), places)}")
+  line
 }
 
 // The adjusted p-value isn't below the item's own, even once they're rounded for a summary.

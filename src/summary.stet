@@ -21,23 +21,20 @@ internal fn summary_line(
   var line = "observed {observed}"
   if mean is some(expected) { line.add(", expected {mean_text(expected, places)}") }
   if effect_size is some(size) { line.add(", effect size {number_text(size, places)}") }
-  line + ", {side_text(side)} {p_text(standing.p_value(side), places)}"
+  line.add(", {side_text(side)} {p_text(standing.p_value(side), places)}")
+  line
 }
 
+// An exact mean can have more digits than a float holds, so it's the one number that `number_text`
+// can't write.
 fn mean_text(mean: Mean, places: Places) -> Text {
-  units = mean.exactly_times(units_in_one(places)) else return number_text(mean.value, places)
-  units_text(units, places)
-}
-
-// Writes a whole number of units of the last place, so 1,625 with three places is 1.625.
-fn units_text(units: i128, places: Places) -> Text {
   one = units_in_one(places)
+  units = mean.exactly_times(one) else return number_text(mean.value, places)
   sign = if units < 0 { "-" } else { "" }
   "{sign}{(units / one).abs()}.{Int(units % one).abs().zero_pad(places)}"
 }
 
-// Writes a float, which may have far too many units to count. One that shows as zero has no minus
-// sign.
+// A number that shows as zero has no minus sign.
 internal fn number_text(number: F64, places: Places) -> Text {
   digits = number.abs().to_fixed(places)
   if number < 0.0 and digits != 0.0.to_fixed(places) { "-{digits}" } else { digits }
@@ -45,10 +42,13 @@ internal fn number_text(number: F64, places: Places) -> Text {
 
 // A p-value is never 0, so one that would show as zero is given as a bound.
 internal fn p_text(p: F64, places: Places) -> Text {
-  proved require 0.0 < p <= 1.0
-
-  units = p_units(p, places).to_int() else panic("a p-value is at most 1")
-  if units == 0 { "p < {units_text(1, places)}" } else { "p = {units_text(units, places)}" }
+  units = p_units(p, places)
+  one = F64(units_in_one(places))
+  if units == 0.0 {
+    "p < {number_text(1.0 / one, places)}"
+  } else {
+    "p = {number_text(units / one, places)}"
+  }
 }
 
 // Rounds a p-value to whole units of the last place. It's a fraction that's often exactly halfway,
