@@ -5,14 +5,15 @@ export LC_ALL=C
 
 work=$(mktemp -d)
 trap 'rm -rf "$work"' EXIT
-stet build bench/memory.stet -o "$work/memory"
+stet build test_programs/scan_table.stet -o "$work/scan"
+stet build test_programs/count_pools.stet -o "$work/count"
 status=0
 
 # Takes the most bytes that a scan may use, and then its arguments.
 expect_within() {
   local limit=$1
   shift
-  command time -f %M -o "$work/peak" "$work/memory" scan "$@" > "$work/printed"
+  command time -f %M -o "$work/peak" "$work/scan" "$@" > "$work/printed"
   local peak=$(($(< "$work/peak") * 1024))
   echo "$*: $peak bytes, of $limit"
   if ((peak > limit)); then
@@ -24,7 +25,7 @@ expect_within() {
 # These are the README's figures, with 2 MB for the program itself.
 expect_as_documented() {
   local counts items pools numbers samples=$3
-  counts=$("$work/memory" count "$@")
+  counts=$("$work/count" "$@")
   read -r items pools numbers <<< "$counts"
   expect_within $((2000000 + 250 * items + 200 * pools + 60 * numbers + 150 * samples)) "$@"
 }
