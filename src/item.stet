@@ -16,7 +16,9 @@ pub type Item {
   pub readonly below: Size,
   pub readonly tied: Size,
   pub readonly above: Size,
-  mean: Mean?,
+  // A whole Mean would repeat the count of samples, and make each item 16 bytes larger.
+  mean: F64?,
+  exact_sum: i128?,
   effect_size: F64?,
   rivals: Rivals,
 }
@@ -37,7 +39,8 @@ internal fn Item.new(position: Position, tally: Tally, rivals: Rivals) -> Item {
     below,
     tied,
     above,
-    mean: tally.mean,
+    mean: tally.mean.value,
+    exact_sum: tally.mean.exact_sum,
     effect_size: tally.effect_size,
     rivals,
   }
@@ -87,7 +90,7 @@ internal fn Item.adjusted(self, side: Side) -> F64 {
 fn Item.standing(self) -> Standing { Standing { below: @below, tied: @tied, above: @above } }
 
 // The mean of the item's numbers in the samples, or none if there are no samples.
-pub fn Item.mean(self) -> F64? { @mean?.value }
+pub fn Item.mean(self) -> F64? { @mean }
 
 // How many standard deviations the observed number is above that mean. It's none if the item has
 // the same number in every sample.
@@ -98,7 +101,8 @@ pub fn Item.effect_size(self) -> F64? { @effect_size }
 pub fn Item.summary(self, side: Side, places: Places = default_places) -> Text {
   claim never panics
 
-  var line = summary_line("{@number}", @mean, @effect_size, @standing(), side, places)
+  mean = Mean { value: @mean, samples: @standing().samples(), exact_sum: @exact_sum }
+  var line = summary_line("{@number}", mean, @effect_size, @standing(), side, places)
   line.add(", adjusted {p_text(@adjusted(side), places)}")
   line
 }

@@ -8,14 +8,14 @@ internal const largest_exact = 999_999_999_999_999
 
 // `exact_sum` is none unless the samples are all whole numbers, and none is beyond `largest_exact`.
 // A summary needs it for those, since `value` can be just under a mean that's exactly halfway.
-internal data Mean { value: F64, samples: Int, exact_sum: i128? }
+internal data Mean { value: F64?, samples: Int, exact_sum: i128? }
 
-internal fn Mean.of_values(values: [F64]) -> Mean? {
-  Mean { value: try mean_of(values), samples: values.size, exact_sum: exact_sum_of(values) }
+internal fn Mean.of_values(values: [F64]) -> Mean {
+  Mean { value: mean_of(values), samples: values.size, exact_sum: exact_sum_of(values) }
 }
 
-// The exact mean times `factor`, rounded with a half going away from zero, or none if only the
-// float is known.
+// The exact mean times `factor`, rounded with a half going away from zero, or none if there are
+// no samples or no exact sum.
 internal fn Mean.exactly_times(self, factor: Int) -> i128? {
   (try @exact_sum).mul_div(factor, @samples, :half_up)
 }

@@ -12,14 +12,14 @@ internal const default_places = 3
 // The part that a ranking's summary and an item's have in common.
 internal fn summary_line(
   observed: Str,
-  mean: Mean?,
+  mean: Mean,
   effect_size: F64?,
   standing: Standing,
   side: Side,
   places: Places,
 ) -> Text {
   var line = "observed {observed}"
-  if mean is some(expected) { line.add(", expected {mean_text(expected, places)}") }
+  if mean_text(mean, places) is some(expected) { line.add(", expected {expected}") }
   if effect_size is some(size) { line.add(", effect size {number_text(size, places)}") }
   line.add(", {side_text(side)} {p_text(standing.p_value(side), places)}")
   line
@@ -27,9 +27,9 @@ internal fn summary_line(
 
 // An exact mean can have more digits than a float holds, so it's the one number that `number_text`
 // can't write.
-fn mean_text(mean: Mean, places: Places) -> Text {
+fn mean_text(mean: Mean, places: Places) -> Text? {
   one = units_in_one(places)
-  units = mean.exactly_times(one) else return number_text(mean.value, places)
+  units = mean.exactly_times(one) else return number_text(try mean.value, places)
   sign = if units < 0 { "-" } else { "" }
   "{sign}{(units / one).abs()}.{Int(units % one).abs().zero_pad(places)}"
 }

@@ -5,7 +5,7 @@ import ./mean { Mean, largest_exact }
 import ./standing { Standing }
 
 // One item's observed number, and how it compares with that item's numbers in the samples.
-internal data Tally { number: Int, standing: Standing, mean: Mean?, effect_size: F64? }
+internal data Tally { number: Int, standing: Standing, mean: Mean, effect_size: F64? }
 
 // Each list has an entry for each item. That's faster than a list of records, since the loops over
 // them can be vectorized.
@@ -60,15 +60,13 @@ internal fn Tallies.of_item(self, at: Int) -> Tally {
   Tally {
     number: @observed[at],
     standing: Standing { below, tied: @samples - below - above, above },
-    mean: @mean(at),
+    mean: Mean { value: @mean(at), samples: @samples, exact_sum: @exact_sum(at) },
     effect_size: @effect_size(at),
   }
 }
 
-fn Tallies.mean(self, at: Int) -> Mean? {
-  if @samples == 0 { return none }
-  value = F64(@base[at]) + F64(@sum[at]) / F64(@samples)
-  Mean { value, samples: @samples, exact_sum: @exact_sum(at) }
+fn Tallies.mean(self, at: Int) -> F64? {
+  if @samples == 0 { none } else { F64(@base[at]) + F64(@sum[at]) / F64(@samples) }
 }
 
 // The sum of the numbers, or none if one has more than 15 digits. No number is negative.
