@@ -2,16 +2,7 @@
 // is meant to use the random numbers differently, update the README with these.
 
 import random
-
-fn five_species() -> YesNoTable {
-  YesNoTable.new([
-    [1, 1, 1, 1, 0, 0, 0, 0],
-    [0, 0, 0, 0, 1, 1, 1, 1],
-    [1, 0, 1, 0, 1, 1, 0, 0],
-    [0, 1, 1, 0, 0, 1, 0, 1],
-    [1, 0, 0, 1, 1, 0, 1, 0],
-  ])
-}
+import ./src/helpers { crowded_staircase, five_species, heads, three_by_three }
 
 test "the README's two species get the ranking that it shows" {
   var rng = random.new(2027)
@@ -29,7 +20,7 @@ test "the README's scans give the findings that it shows" {
   expect (first.position, first.p_low(), first.adjusted_low()) == ((0, 1), 0.0551, 0.4072)
   expect pairs.findings(:low, 0.05).is_empty()
 
-  counted = Scan.of_counts(CountTable.new([[18, 6, 5], [9, 14, 13], [8, 12, 19]]), edit rng)
+  counted = Scan.of_counts(three_by_three(), edit rng)
   expect counted.findings(:two_sided, 0.05).map(cell => (cell.position, cell.adjusted_two_sided()))
     == [((0, 0), 0.0005)]
 }
@@ -65,22 +56,25 @@ test "the README's totals give the tables that it shows" {
   }
 }
 
-fn heads(found: YesNoTable) -> F64 {
-  F64(List.filled_by(10, step => 2 * step).count(at => found.has(at, at)))
-}
-
 test "the README's answer stops moving as its spacing and warm-up are raised tenfold" {
   set_time_limit(120s)
-  var cells = List.filled_by(20, i => List.filled_by(20, j => Int(j / 2 < i / 2 or i == j)))
-  for width in 2..=20 by 2 { cells.grow_by(100, List.filled_by(20, j => Int(j < width))) }
-  given = YesNoTable.new(cells).totals
+  given = crowded_staircase(100).totals
 
   default_spacing = Chain.new(YesNoTable.with_totals(given)).spacing
   lines = [1, 10, 100].map(factor => {
     spacing = Spacing.of(factor * default_spacing)
     warm_up = factor * 20 * default_spacing
     var rng = random.new(2027)
-    found = Ranking.of_yes_no_totals(given, 7.0, heads, edit rng, samples: 99, spacing, warm_up)
+    found = Ranking.of_yes_no_totals(
+      given,
+      7.0,
+      sampled => { F64(heads(sampled)) },
+      edit rng,
+      samples: 99,
+      spacing,
+      warm_up,
+    )
+
     "{found.origin}: {found.summary(:high, places: 2)}"
   })
 

@@ -1,6 +1,7 @@
 import random
 import ./helpers {
-  diagonal, fits, ln_factorials, nested, random_cells, splits_of, staircase, tables_with,
+  coins, crowded_staircase, diagonal, fits, heads, ln_factorials, nested, random_cells, splits_of,
+  staircase, tables_with,
 }
 
 test "a chain visits every table equally often" {
@@ -108,14 +109,13 @@ test "a chain is fair on a nearly nested table, with the default warm-up" {
   set_time_limit(120s)
   size = 100
   start = Chain.new(YesNoTable.new(staircase(size)), spacing: 1)
-  var rng = random.new(31), seen = [0, 0]
+  var rng = random.new(31), seen = 0
   for _ in 0..100 {
     var chain = copy start
-    found = chain.next(edit rng).table
-    for row in 0..size by 2 { seen[Int(found.has(row, row))] += 1 }
+    seen += heads(chain.next(edit rng).table)
   }
 
-  expect fits(seen, [0.5, 0.5])
+  expect fits([100 * coins(size).size - seen, seen], [0.5, 0.5])
 }
 
 // The new place of each row and each column of a square table.
@@ -148,17 +148,17 @@ test "first samples of a staircase of 200 rows average 50 heads, from any start 
   set_time_limit(120s)
   is_shuffled = each(false, true)
   is_from_totals = each(true, false)
-  var rng = random.new(32), places = Places.in_order(200), heads = 0
+  var rng = random.new(32), places = Places.in_order(200), seen = 0
   if is_shuffled { places.shuffle(edit rng) }
   observed = places.arrange(staircase(200))
   start = if is_from_totals { YesNoTable.with_totals(observed.totals) } else { observed }
   for _ in 0..200 {
     var chain = Chain.new(start)
     found = chain.next(edit rng).table
-    for at in 0..200 by 2 { heads += Int(places.has_diagonal(found, at)) }
+    seen += coins(200).count(at => places.has_diagonal(found, at))
   }
 
-  expect 48.5 < F64(heads) / 200.0 < 51.5
+  expect 48.5 < F64(seen) / 200.0 < 51.5
 }
 
 // Each step's rows have all the columns of the steps above, and one each of the step's own columns.
@@ -255,25 +255,13 @@ fn mean_of_first_samples(start: Chain, seeds: Int, statistic: fn(YesNoTable) -> 
   F64(sum) / F64(seeds)
 }
 
-// The added rows are the same in every table, so the staircase still has ten fair coins. But they
-// take nearly all the trades.
 test "a staircase among many identical rows is forgotten with ten times the defaults" {
   set_time_limit(300s)
   is_from_totals = each(false, true)
-  var cells = staircase(20)
-  for width in 2..=20 by 2 {
-    cells.grow_by(300, List.filled_by(20, column => Int(column < width)))
-  }
-
-  observed = YesNoTable.new(cells)
+  observed = crowded_staircase(300)
   start = if is_from_totals { YesNoTable.with_totals(observed.totals) } else { observed }
   expect Chain.new(start).spacing == 13_600
-
-  heads = mean_of_first_samples(tenfold_chain(start), 50, found => {
-    List.filled_by(10, step => 2 * step).count(at => found.has(at, at))
-  })
-
-  expect 4.3 < heads < 5.7
+  expect 4.3 < mean_of_first_samples(tenfold_chain(start), 50, heads) < 5.7
 }
 
 fn yeses_above_diagonal(found: YesNoTable) -> Int {

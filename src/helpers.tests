@@ -109,6 +109,25 @@ pub fn staircase(size: Size) -> List<List<Int>> {
   }))
 }
 
+// Adds ten sets of identical rows to a staircase of 20. They're the same in every table with these
+// totals, so it still has ten fair coins, but they take nearly all the trades.
+pub fn crowded_staircase(copies: Size) -> YesNoTable {
+  var cells = staircase(20)
+  for width in 2..=20 by 2 {
+    cells.grow_by(copies, List.filled_by(20, column => Int(column < width)))
+  }
+
+  YesNoTable.new(cells)
+}
+
+// The places on a staircase's diagonal whose cells are independent coins, one for each step.
+pub fn coins(size: Size) -> List<Int> { List.filled_by(size / 2, step => 2 * step) }
+
+// How many of its coins are a yes, in a table with a staircase's totals.
+pub fn heads(found: YesNoTable) -> Int {
+  coins(found.totals.columns.size).count(at => found.has(at, at))
+}
+
 // The logarithm of the product of these numbers' factorials.
 pub fn ln_factorials(numbers: [Int]) -> F64 {
   var sum = 0.0

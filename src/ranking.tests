@@ -1,7 +1,7 @@
 import random
 import sim
 import tasks
-import ./helpers { diagonal, fits, five_species, random_cells, staircase, tables_with }
+import ./helpers { diagonal, fits, five_species, heads, random_cells, staircase, tables_with }
 
 fn rank(observed: F64, values: [F64], tolerance: Tolerance = default_tolerance) -> Ranking {
   Ranking.new(rankable(observed), values.map(value => rankable(value)), :independent, tolerance)
@@ -341,17 +341,11 @@ test "a ranking from totals has forgotten the table that was built for it" {
   expect fits(seen, possible.map(_ => 1.0 / F64(possible.size)))
 }
 
-fn heads(found: YesNoTable) -> F64 {
-  var count = 0
-  for at in 0..found.totals.rows.size by 2 { count += Int(found.has(at, at)) }
-  F64(count)
-}
-
 test "an average value isn't remarkable among the totals of a staircase of 1,000 rows" {
   set_time_limit(120s)
   totals = YesNoTable.new(staircase(1000)).totals
   var rng = random.new(33)
-  ranking = Ranking.of_yes_no_totals(totals, 250.0, heads, edit rng, samples: 99)
+  ranking = Ranking.of_yes_no_totals(totals, 250.0, found => F64(heads(found)), edit rng, 99)
   expect ranking.mean() is some(mean) and 244.0 < mean < 256.0
   expect 0.3 < ranking.p_high() < 0.75
 }
@@ -501,7 +495,7 @@ fn rank_corner(kind: RankingKind, tolerance: F64, edit rng: Rng) -> Ranking {
 }
 
 fn count_corner(counts: CountTable) -> F64 { 100.0 + first_cell(counts) }
-fn yes_corner(found: YesNoTable) -> F64 { 100.0 + heads(found) }
+fn yes_corner(found: YesNoTable) -> F64 { 100.0 + F64(heads(found)) }
 
 test "every kind of ranking ties by the tolerance given, which changes no sample" (seed: Int) {
   kind = each(RankingKind.all)

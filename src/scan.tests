@@ -2,6 +2,7 @@ import math
 import random
 import sim
 import tasks
+import /slow/rare_rows { twins_among_rare_species }
 import ./helpers { five_species, random_cells, three_by_three }
 import ./ranking { Ranking }
 import ./totals { Totals }
@@ -315,14 +316,6 @@ test "one cell stands out, and another only does if the rest are ignored" {
   expect scan.origin == :independent
   expect positions_of(scan.findings(:two_sided, 0.05)) == [(0, 0)]
   expect scan.items[2].p_two_sided() < 0.035 and 0.06 < scan.items[2].adjusted_two_sided() < 0.14
-}
-
-// Two species share the same 100 of 200 islands, and 100 rare ones have two islands each.
-fn twins_among_rare_species() -> YesNoTable {
-  twins = List.filled(2, List.filled_by(200, island => Int(island < 100)))
-  rare =
-    List.filled_by(100, at => List.filled_by(200, island => Int(island / 2 == (50 + at) % 100)))
-  YesNoTable.new(twins + rare)
 }
 
 // slow/rare_rows.sh finds the pair with more samples.
