@@ -1,4 +1,6 @@
 import random { Rng }
+import sim
+import tasks
 import ./counts { CountTable }
 import ./yes_no { YesNoTable }
 
@@ -14,6 +16,12 @@ pub fn five_species() -> YesNoTable {
 }
 
 pub fn three_by_three() -> CountTable { CountTable.new([[18, 6, 5], [9, 14, 13], [8, 12, 19]]) }
+
+// Expects the call to panic, as one does when an argument doesn't fit its type.
+pub fn expect_panic<E: Copy>(call: concurrent fn() fails E) {
+  sim.allow_panics(1)
+  expect tasks.isolated(f: call) fails tasks.StopReport { .. }
+}
 
 // Says whether outcomes were seen about as often as their chances predict, by a chi-square test
 // that a fair sampler fails about once in a million seeds. The rare outcomes are judged as one.

@@ -1,7 +1,7 @@
 import random
-import sim
-import tasks
-import ./helpers { diagonal, fits, five_species, heads, random_cells, staircase, tables_with }
+import ./helpers {
+  diagonal, expect_panic, fits, five_species, heads, random_cells, staircase, tables_with,
+}
 
 fn rank(observed: F64, values: [F64], tolerance: Tolerance = default_tolerance) -> Ranking {
   Ranking.new(rankable(observed), values.map(value => rankable(value)), :independent, tolerance)
@@ -514,11 +514,10 @@ test "no kind of ranking accepts a tolerance that isn't from 0 up to 1" {
   tolerance = each(-0.1, 1.0, F64.nan(), F64.infinity())
   expect Tolerance.of(tolerance) is none
 
-  sim.allow_panics(1)
-  expect tasks.isolated(f: () => {
+  expect_panic(() => {
     var rng = random.new(37)
-    rank_corner(kind, tolerance, edit rng).tied
-  }) fails tasks.StopReport { .. }
+    _ = rank_corner(kind, tolerance, edit rng)
+  })
 }
 
 data EmptyCorner {}

@@ -1,9 +1,7 @@
 import math
 import random
-import sim
-import tasks
 import /slow/rare_rows { twins_among_rare_species }
-import ./helpers { five_species, random_cells, three_by_three }
+import ./helpers { expect_panic, five_species, random_cells, three_by_three }
 import ./ranking { Ranking }
 import ./totals { Totals }
 
@@ -141,14 +139,19 @@ test "an empty list gives no items, and uses the random numbers as a ranking doe
   expect rng.next() == twin.next()
 }
 
-fn pairs_refusal(items: [(Int, Int)]) -> Text {
+// Returns the scan's refusal, and checks that it left the random numbers untouched.
+fn refusal_of<E: Shown>(scan: fn(edit Rng) -> Scan fails E) -> Text {
   var rng = random.new(44), unused = random.new(44)
-  _ = Scan.of_yes_no(five_species(), edit rng, items: items) catch e {
+  _ = scan(edit rng) catch e {
     expect rng.next() == unused.next()
     return "{e}"
   }
 
   "accepted"
+}
+
+fn pairs_refusal(items: [(Int, Int)]) -> Text {
+  refusal_of((edit rng) => Scan.of_yes_no(five_species(), edit rng, items: items))
 }
 
 test pairs_refusal {
@@ -163,13 +166,7 @@ test pairs_refusal {
 }
 
 fn cells_refusal(items: [(Int, Int)]) -> Text {
-  var rng = random.new(45), unused = random.new(45)
-  _ = Scan.of_counts(three_by_three(), edit rng, items: items) catch e {
-    expect rng.next() == unused.next()
-    return "{e}"
-  }
-
-  "accepted"
+  refusal_of((edit rng) => Scan.of_counts(three_by_three(), edit rng, items: items))
 }
 
 test cells_refusal {
@@ -378,11 +375,10 @@ test "a level that isn't above 0 and at most 1 isn't accepted" {
   level = each(0.0, 1.5, F64.nan(), -0.05)
   expect Level.of(level) is none
 
-  sim.allow_panics(1)
-  expect tasks.isolated(f: () => {
+  expect_panic(() => {
     var rng = random.new(50)
-    Scan.of_counts(three_by_three(), edit rng, samples: 9).findings(:low, level).size
-  }) fails tasks.StopReport { .. }
+    _ = Scan.of_counts(three_by_three(), edit rng, samples: 9).findings(:low, level)
+  })
 }
 
 // Scans 2,000 random tables, and counts those with any finding at 0.05 on each side.

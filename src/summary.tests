@@ -1,9 +1,7 @@
 import math
 import random
-import sim
-import tasks
 import ./counts { CountTable }
-import ./helpers { five_species, random_cells, three_by_three }
+import ./helpers { expect_panic, five_species, random_cells, three_by_three }
 import ./ranking { Ranking }
 import ./scan { Scan }
 import ./yes_no { YesNoTable }
@@ -137,11 +135,10 @@ test "a ranking's summary doesn't accept a count of places that isn't from 1 to 
   places = each(0, -1, 10)
   expect Places.of(places) is none
 
-  sim.allow_panics(1)
-  expect tasks.isolated(f: () => {
+  expect_panic(() => {
     var rng = random.new(54)
-    Ranking.of_counts(three_by_three(), _ => 1.0, edit rng, samples: 9).summary(:low, places)
-  }) fails tasks.StopReport { .. }
+    _ = Ranking.of_counts(three_by_three(), _ => 1.0, edit rng, samples: 9).summary(:low, places)
+  })
 }
 
 test "a pair's summary has its whole number and its adjusted p-value" {
@@ -345,9 +342,8 @@ test "every item has a summary, whose adjusted p-value isn't below its own" (see
 
 test "an item's summary doesn't accept a count of places that isn't from 1 to 9" {
   places = each(0, -1, 10)
-  sim.allow_panics(1)
-  expect tasks.isolated(f: () => {
+  expect_panic(() => {
     var rng = random.new(55)
-    Scan.of_counts(three_by_three(), edit rng, samples: 9).items[0].summary(:low, places)
-  }) fails tasks.StopReport { .. }
+    _ = Scan.of_counts(three_by_three(), edit rng, samples: 9).items[0].summary(:low, places)
+  })
 }
