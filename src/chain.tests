@@ -119,18 +119,18 @@ test "a chain is fair on a nearly nested table, with the default warm-up" {
 }
 
 // The new place of each row and each column of a square table.
-data Places { rows: List<Int>, columns: List<Int> }
+data Shuffle { rows: List<Int>, columns: List<Int> }
 
-fn Places.in_order(size: Size) -> Places {
-  Places { rows: List.filled_by(size, at => at), columns: List.filled_by(size, at => at) }
+fn Shuffle.in_order(size: Size) -> Shuffle {
+  Shuffle { rows: List.filled_by(size, at => at), columns: List.filled_by(size, at => at) }
 }
 
-fn Places.shuffle(edit self, edit rng: Rng) {
+fn Shuffle.redraw(edit self, edit rng: Rng) {
   rng.shuffle(edit @rows)
   rng.shuffle(edit @columns)
 }
 
-fn Places.arrange(self, cells: [List<Int>]) -> YesNoTable {
+fn Shuffle.arrange(self, cells: [List<Int>]) -> YesNoTable {
   var moved = copy cells
   for row, found in cells {
     for column, cell in found { moved[@rows[row]][@columns[column]] = cell }
@@ -140,7 +140,7 @@ fn Places.arrange(self, cells: [List<Int>]) -> YesNoTable {
 }
 
 // Says whether this cell of the diagonal is a yes, in its new place.
-fn Places.has_diagonal(self, found: YesNoTable, at: Int) -> Bool {
+fn Shuffle.has_diagonal(self, found: YesNoTable, at: Int) -> Bool {
   found.has(@rows[at], @columns[at])
 }
 
@@ -148,14 +148,14 @@ test "first samples of a staircase of 200 rows average 50 heads, from any start 
   set_time_limit(120s)
   is_shuffled = each(false, true)
   is_from_totals = each(true, false)
-  var rng = random.new(32), places = Places.in_order(200), seen = 0
-  if is_shuffled { places.shuffle(edit rng) }
-  observed = places.arrange(staircase(200))
+  var rng = random.new(32), shuffle = Shuffle.in_order(200), seen = 0
+  if is_shuffled { shuffle.redraw(edit rng) }
+  observed = shuffle.arrange(staircase(200))
   start = if is_from_totals { YesNoTable.with_totals(observed.totals) } else { observed }
   for _ in 0..200 {
     var chain = Chain.new(start)
     found = chain.next(edit rng).table
-    seen += coins(200).count(at => places.has_diagonal(found, at))
+    seen += coins(200).count(at => shuffle.has_diagonal(found, at))
   }
 
   expect 48.5 < F64(seen) / 200.0 < 51.5
@@ -176,15 +176,15 @@ test "a default chain forgets any staircase, and each sample mostly forgets the 
   }
 
   size = step_of.size
-  var places = Places.in_order(size)
-  places.shuffle(edit rng)
-  start = places.arrange(List.filled_by(size, row => List.filled_by(size, column => {
+  var shuffle = Shuffle.in_order(size)
+  shuffle.redraw(edit rng)
+  start = shuffle.arrange(List.filled_by(size, row => List.filled_by(size, column => {
     Int(step_of[column] < step_of[row] or column == row)
   })))
 
   var chain = Chain.new(start)
   first = chain.next(edit rng).table
-  in_place = List.filled_by(size, at => places.has_diagonal(first, at)).count(is_yes => is_yes)
+  in_place = List.filled_by(size, at => shuffle.has_diagonal(first, at)).count(is_yes => is_yes)
   expect F64(in_place - steps).abs() < 6.0 * F64(steps).sqrt()
 
   // Of the rows that an independent sample would move, over half do move.
@@ -219,29 +219,34 @@ fn tenfold_chain(start: YesNoTable) -> Chain {
   Chain.new(start, spacing, warm_up: 20 * spacing)
 }
 
-// The core makes every row look free, so the defaults give the widespread species too few trades.
-test "a widespread species among rows with a large core is forgotten, as the README advises" {
-  set_time_limit(120s)
-  is_swapped = each(false, true)
-  size = 400
-  cells = List.filled_by(size + 2, row => List.filled_by(3 * size + 1, column => {
-    Int(is_in_core_table(row, column, size))
+const core_size = 400
+
+fn core_cells() -> List<List<Int>> {
+  List.filled_by(core_size + 2, row => List.filled_by(3 * core_size + 1, column => {
+    Int(is_in_core_table(row, column, core_size))
   }))
+}
 
-  var chain = if is_swapped {
-    Chain.new(YesNoTable.new(List.filled_by(cells[0].size, at => cells.map(row => row[at]))))
-  } else {
-    tenfold_chain(YesNoTable.new(cells))
-  }
+// The widespread species keeps about half of its own islands, with a standard deviation of 7.
+fn expect_half_kept(is_on_island: fn(Int) -> Bool) {
+  expect 170 < List.filled_by(core_size, at => core_size + at).count(is_on_island) < 230
+}
 
-  var rng = random.new(34), kept = 0
+// The core makes every row look free, so the defaults give the widespread species too few trades.
+test "a widespread species among rows with a large core is forgotten with ten times the defaults" {
+  set_time_limit(120s)
+  var chain = tenfold_chain(YesNoTable.new(core_cells())), rng = random.new(34)
   found = chain.next(edit rng).table
-  for island in size..2 * size {
-    kept += Int(if is_swapped { found.has(island, size) } else { found.has(size, island) })
-  }
+  expect_half_kept(island => found.has(core_size, island))
+}
 
-  // It keeps about half of its own islands, with a standard deviation of 7.
-  expect 170 < kept < 230
+test "the defaults forget that widespread species if it's a column, and the islands are rows" {
+  set_time_limit(120s)
+  cells = core_cells()
+  swapped = List.filled_by(cells[0].size, at => cells.map(row => row[at]))
+  var chain = Chain.new(YesNoTable.new(swapped)), rng = random.new(34)
+  found = chain.next(edit rng).table
+  expect_half_kept(island => found.has(island, core_size))
 }
 
 // Averages a statistic of the chain's first sample, over the seeds from 0 up to `seeds`.

@@ -217,7 +217,7 @@ test "each of the tea taster's cells has a rival in the opposite result" {
   expect cell.adjusted_two_sided().is_near(34.0 / 70.0, 0.04)
 }
 
-// A slow model of the adjusted p-values, from the ticket's words. It keeps every number.
+// A slow model of the adjusted p-values, from the four steps in README.md. It keeps every number.
 data ModelItem { totals: (Int, Int), numbers: List<F64> }  // The observed number comes first.
 data Score { rarity: F64, distance: F64 }
 
