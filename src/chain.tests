@@ -4,6 +4,25 @@ import ./helpers {
   staircase, tables_with,
 }
 
+// Fairness: a chain keeps the totals, reaches every table that has them, and favors none.
+
+test "samples keep the totals, and repeat with the random numbers" (
+  height: u8,
+  width: u8,
+  seed: Int,
+) {
+  var rng = random.new(seed)
+  start = YesNoTable.new(random_cells(height % 20, width, edit rng))
+  var chain = Chain.new(start, warm_up: 10)
+  var twin = Chain.new(start, warm_up: 10)
+  var twin_rng = copy rng
+  for _ in 0..3 {
+    sample = chain.next(edit rng)
+    expect YesNoTable.new(sample.table.cells()).totals == start.totals
+    expect twin.next(edit twin_rng).table == sample.table
+  }
+}
+
 test "a chain visits every table equally often" {
   totals = each(
     // Chains that skip the trades that change nothing are known to be biased on these totals.
@@ -103,6 +122,74 @@ test "a chain is fair on a large square table with one yes in each row and colum
   }
 
   expect seen.sum() == 2000 and fits(seen, List.filled(size, 1.0 / F64(size)))
+}
+
+test "one trade picks each pair of rows equally often" {
+  start = Chain.new(YesNoTable.new(diagonal(6)), spacing: 1, warm_up: 0)
+  var rng = random.new(19), seen = Map<List<Int>, Int>()
+  for _ in 0..20_000 {
+    var chain = copy start
+    found = chain.next(edit rng).table
+    seen.increment(List.filled_by(6, row => row).filter(row => not found.has(row, row)))
+  }
+
+  // Half of the deals give each row its own column back.
+  expect seen.size == 16 and seen.keys().all(moved => moved.size is 0 | 2)
+  expect fits(
+    seen.values(),
+    seen.keys().map(moved => if moved.is_empty() { 0.5 } else { 0.5 / 15.0 }),
+  )
+}
+
+test "no row or column stays put, whatever the table's size" {
+  size = each(64, 66, 130, 5000)
+  is_tall = each(true, false)
+  (many, two) = (List.filled(size, 1), [size / 2, size / 2])
+  start =
+    YesNoTable.with_totals(if is_tall { Totals.new(many, two) } else { Totals.new(two, many) })
+  var chain = Chain.new(start, warm_up: 0), rng = random.new(22), moved = Set<Int>()
+  for _ in 0..35 {
+    found = chain.next(edit rng).table
+    for at in 0..size {
+      (row, column) = if is_tall { (at, 0) } else { (0, at) }
+      if found.has(row, column) != start.has(row, column) { moved.add(at) }
+    }
+  }
+
+  expect moved.size == size
+}
+
+test "every row that differs between two small tables takes part in trades" {
+  (height, width) = each((3, 3), (4, 3), (3, 4))
+  for total in 0..=height * width {
+    for rows in splits_of(total, height, most: width) {
+      for columns in splits_of(total, width, most: height) {
+        possible = tables_with(rows, columns, largest_cell: 1)
+        first = possible.first() else continue
+        chain = Chain.new(YesNoTable.new(first))
+        for row, cells in first {
+          if possible.any(other => other[row] != cells) {
+            expect chain.pairing.rows.has(row) and chain.spacing > 0
+          }
+        }
+      }
+    }
+  }
+}
+
+// Forgetting: the defaults leave no trace of the table that a chain began with.
+
+test "the first sample has forgotten the table that the chain began with" {
+  totals = Totals.new([3, 2, 2, 1], [2, 2, 1, 3])
+  possible = tables_with(totals.rows, totals.columns, largest_cell: 1)
+  start = Chain.new(YesNoTable.with_totals(totals), spacing: 1)
+  var rng = random.new(10), seen = Map.of(possible, cells => (cells, 0))
+  for _ in 0..3000 {
+    var chain = copy start
+    seen.increment(chain.next(edit rng).table.cells())
+  }
+
+  expect fits(seen.values(), possible.map(_ => 1.0 / F64(possible.size)))
 }
 
 test "a chain is fair on a nearly nested table, with the default warm-up" {
@@ -206,47 +293,12 @@ fn has_moved(after: YesNoTable, before: YesNoTable, row: Int) -> Bool {
   false
 }
 
-// Each of `size` species has the core's islands and one of its own. A widespread species has the
-// core and `size` more, and a last species lacks the core, so that its columns aren't full.
-fn is_in_core_table(row: Int, column: Int, size: Int) -> Bool {
-  if row < size { return column < size or column == 2 * size + row }
-  if row == size { column < 2 * size } else { column == 3 * size }
-}
+// Forgetting, in the three kinds of table for which README.md says that the defaults are too short.
 
 // The first step of the README's rule for a table that the defaults may not suit.
 fn tenfold_chain(start: YesNoTable) -> Chain {
   spacing = 10 * Chain.new(start).spacing
   Chain.new(start, spacing, warm_up: 20 * spacing)
-}
-
-const core_size = 400
-
-fn core_cells() -> List<List<Int>> {
-  List.filled_by(core_size + 2, row => List.filled_by(3 * core_size + 1, column => {
-    Int(is_in_core_table(row, column, core_size))
-  }))
-}
-
-// The widespread species keeps about half of its own islands, with a standard deviation of 7.
-fn expect_half_kept(is_on_island: fn(Int) -> Bool) {
-  expect 170 < List.filled_by(core_size, at => core_size + at).count(is_on_island) < 230
-}
-
-// The core makes every row look free, so the defaults give the widespread species too few trades.
-test "a widespread species among rows with a large core is forgotten with ten times the defaults" {
-  set_time_limit(120s)
-  var chain = tenfold_chain(YesNoTable.new(core_cells())), rng = random.new(34)
-  found = chain.next(edit rng).table
-  expect_half_kept(island => found.has(core_size, island))
-}
-
-test "the defaults forget that widespread species if it's a column, and the islands are rows" {
-  set_time_limit(120s)
-  cells = core_cells()
-  swapped = List.filled_by(cells[0].size, at => cells.map(row => row[at]))
-  var chain = Chain.new(YesNoTable.new(swapped)), rng = random.new(34)
-  found = chain.next(edit rng).table
-  expect_half_kept(island => found.has(island, core_size))
 }
 
 // Averages a statistic of the chain's first sample, over the seeds from 0 up to `seeds`.
@@ -288,76 +340,50 @@ test "a large nested table with one stray yes is forgotten with ten times the de
   expect 437.0 < mean_of_first_samples(tenfold_chain(start), 20, yeses_above_diagonal) < 458.0
 }
 
-test "no row or column stays put, whatever the table's size" {
-  size = each(64, 66, 130, 5000)
-  is_tall = each(true, false)
-  (many, two) = (List.filled(size, 1), [size / 2, size / 2])
-  start =
-    YesNoTable.with_totals(if is_tall { Totals.new(many, two) } else { Totals.new(two, many) })
-  var chain = Chain.new(start, warm_up: 0), rng = random.new(22), moved = Set<Int>()
-  for _ in 0..35 {
-    found = chain.next(edit rng).table
-    for at in 0..size {
-      (row, column) = if is_tall { (at, 0) } else { (0, at) }
-      if found.has(row, column) != start.has(row, column) { moved.add(at) }
-    }
-  }
-
-  expect moved.size == size
+// Each of `size` species has the core's islands and one of its own. A widespread species has the
+// core and `size` more, and a last species lacks the core, so that its columns aren't full.
+fn is_in_core_table(row: Int, column: Int, size: Int) -> Bool {
+  if row < size { return column < size or column == 2 * size + row }
+  if row == size { column < 2 * size } else { column == 3 * size }
 }
 
-test "the first sample has forgotten the table that the chain began with" {
-  totals = Totals.new([3, 2, 2, 1], [2, 2, 1, 3])
-  possible = tables_with(totals.rows, totals.columns, largest_cell: 1)
-  start = Chain.new(YesNoTable.with_totals(totals), spacing: 1)
-  var rng = random.new(10), seen = Map.of(possible, cells => (cells, 0))
-  for _ in 0..3000 {
-    var chain = copy start
-    seen.increment(chain.next(edit rng).table.cells())
-  }
+const core_size = 400
 
-  expect fits(seen.values(), possible.map(_ => 1.0 / F64(possible.size)))
+fn core_cells() -> List<List<Int>> {
+  List.filled_by(core_size + 2, row => List.filled_by(3 * core_size + 1, column => {
+    Int(is_in_core_table(row, column, core_size))
+  }))
 }
 
-test "samples keep the totals, and repeat with the random numbers" (
-  height: u8,
-  width: u8,
-  seed: Int,
-) {
-  var rng = random.new(seed)
-  start = YesNoTable.new(random_cells(height % 20, width, edit rng))
-  var chain = Chain.new(start, warm_up: 10)
-  var twin = Chain.new(start, warm_up: 10)
-  var twin_rng = copy rng
-  for _ in 0..3 {
-    sample = chain.next(edit rng)
-    expect YesNoTable.new(sample.table.cells()).totals == start.totals
-    expect twin.next(edit twin_rng).table == sample.table
-  }
+// The widespread species keeps about half of its own islands, with a standard deviation of 7.
+fn expect_half_kept(is_on_island: fn(Int) -> Bool) {
+  expect 170 < List.filled_by(core_size, at => core_size + at).count(is_on_island) < 230
 }
+
+// The core makes every row look free, so the defaults give the widespread species too few trades.
+test "a widespread species among rows with a large core is forgotten with ten times the defaults" {
+  set_time_limit(120s)
+  var chain = tenfold_chain(YesNoTable.new(core_cells())), rng = random.new(34)
+  found = chain.next(edit rng).table
+  expect_half_kept(island => found.has(core_size, island))
+}
+
+test "the defaults forget that widespread species if it's a column, and the islands are rows" {
+  set_time_limit(120s)
+  cells = core_cells()
+  swapped = List.filled_by(cells[0].size, at => cells.map(row => row[at]))
+  var chain = Chain.new(YesNoTable.new(swapped)), rng = random.new(34)
+  found = chain.next(edit rng).table
+  expect_half_kept(island => found.has(island, core_size))
+}
+
+// Counting trades: how many a chain makes, and how many it says that it made.
 
 test "a sample says how many trades led to it" {
   var chain = Chain.new(YesNoTable.new([[1, 0], [0, 1]]), spacing: 7, warm_up: 100)
   var rng = random.new(11)
   expect chain.next(edit rng).origin == :chain(107)
   expect "{chain.next(edit rng).origin}" == "from a chain, 7 trades apart"
-}
-
-test "one trade picks each pair of rows equally often" {
-  start = Chain.new(YesNoTable.new(diagonal(6)), spacing: 1, warm_up: 0)
-  var rng = random.new(19), seen = Map<List<Int>, Int>()
-  for _ in 0..20_000 {
-    var chain = copy start
-    found = chain.next(edit rng).table
-    seen.increment(List.filled_by(6, row => row).filter(row => not found.has(row, row)))
-  }
-
-  // Half of the deals give each row its own column back.
-  expect seen.size == 16 and seen.keys().all(moved => moved.size is 0 | 2)
-  expect fits(
-    seen.values(),
-    seen.keys().map(moved => if moved.is_empty() { 0.5 } else { 0.5 / 15.0 }),
-  )
 }
 
 test "a sample is as many single trades on as its origin says" {
@@ -374,24 +400,6 @@ test "a sample is as many single trades on as its origin says" {
     for _ in 0..trades { _ = stepper.advance(edit twin_rng) }
 
     expect sample.origin == :chain(trades) and sample.table == stepper.table
-  }
-}
-
-test "every row that differs between two small tables takes part in trades" {
-  (height, width) = each((3, 3), (4, 3), (3, 4))
-  for total in 0..=height * width {
-    for rows in splits_of(total, height, most: width) {
-      for columns in splits_of(total, width, most: height) {
-        possible = tables_with(rows, columns, largest_cell: 1)
-        first = possible.first() else continue
-        chain = Chain.new(YesNoTable.new(first))
-        for row, cells in first {
-          if possible.any(other => other[row] != cells) {
-            expect chain.pairing.rows.has(row) and chain.spacing > 0
-          }
-        }
-      }
-    }
   }
 }
 
