@@ -23,23 +23,8 @@ test "the README's scans give the findings that it shows" {
   counted = Scan.of_counts(three_by_three(), edit rng)
   expect counted.findings(:two_sided, 0.05).map(cell => (cell.position, cell.adjusted_two_sided()))
     == [((0, 0), 0.0005)]
-}
-
-test "the README's finding gets the summaries that it shows" {
-  observed = YesNoTable.new([
-    [1, 1, 1, 1, 1, 1, 1, 0, 0, 0, 0, 0, 0, 0],
-    [1, 1, 1, 1, 1, 1, 1, 0, 0, 0, 0, 0, 0, 0],
-    [1, 0, 0, 0, 0, 0, 0, 1, 1, 1, 1, 1, 0, 0],
-    [0, 1, 0, 0, 0, 0, 0, 1, 0, 0, 1, 1, 1, 1],
-  ])
-
-  var rng = random.new(2027)
-  found = Scan.of_yes_no(observed, edit rng).findings(:high, 0.05)
-  expect found.map(pair => pair.position) == [(0, 1)]
-  expect found[0].summary(:high)
-    == "observed 7, expected 2.795, effect size 4.430, high p < 0.001, adjusted p < 0.001"
-  expect found[0].summary(:high, places: 4)
-    == "observed 7, expected 2.7954, effect size 4.4303, high p = 0.0001, adjusted p = 0.0002"
+  expect counted.items[0].summary(:two_sided, places: 4)
+    == "observed 18, expected 9.7389, effect size 3.8365, two-sided p = 0.0002, adjusted p = 0.0005"
 }
 
 test "the README's totals give the tables that it shows" {
@@ -68,7 +53,7 @@ test "the README's answer stops moving as its spacing and warm-up are raised ten
     found = Ranking.of_yes_no_totals(
       given,
       7.0,
-      sampled => { F64(heads(sampled)) },
+      sampled => F64(heads(sampled)),
       edit rng,
       samples: 99,
       spacing,

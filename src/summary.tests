@@ -149,6 +149,23 @@ test "a pair's summary has its whole number and its adjusted p-value" {
   expect pair.summary(:low, 9).ends_with("low p = 0.055100000, adjusted p = 0.407200000")
 }
 
+test "a finding's p-values are bounds with three places, and numbers with four" {
+  observed = YesNoTable.new([
+    [1, 1, 1, 1, 1, 1, 1, 0, 0, 0, 0, 0, 0, 0],
+    [1, 1, 1, 1, 1, 1, 1, 0, 0, 0, 0, 0, 0, 0],
+    [1, 0, 0, 0, 0, 0, 0, 1, 1, 1, 1, 1, 0, 0],
+    [0, 1, 0, 0, 0, 0, 0, 1, 0, 0, 1, 1, 1, 1],
+  ])
+
+  var rng = random.new(2027)
+  found = Scan.of_yes_no(observed, edit rng).findings(:high, 0.05)
+  expect found.map(pair => pair.position) == [(0, 1)]
+  expect found[0].summary(:high)
+    == "observed 7, expected 2.795, effect size 4.430, high p < 0.001, adjusted p < 0.001"
+  expect found[0].summary(:high, places: 4)
+    == "observed 7, expected 2.7954, effect size 4.4303, high p = 0.0001, adjusted p = 0.0002"
+}
+
 test "a cell's summary has three places by default" {
   var rng = random.new(2027)
   cells = Scan.of_counts(three_by_three(), edit rng, 999).items
