@@ -103,6 +103,7 @@ fn Scan.new(sampler: Sampler, positions: [Position], samples: Size, edit rng: Rn
     census.add(numbers)
   })
 
+  // So the tallies have seen every sample, and each item's counts add up to that many.
   prove taken == samples
   var peaks = census.finish()
   peaks.add(observed)
